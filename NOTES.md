@@ -1,0 +1,22 @@
+# Notes
+
+## Open questions about the spec
+- **What does a submission cost?** The spec doesn't say. It costs one token, unless its class says
+  `cost=bytes`, and then it costs a token for each byte.
+- **What happens to a submission that costs more than its class's burst?** No bucket could pay for
+  it without going over its burst or below zero. It's refused and listed under its class. It takes
+  no tokens, holds up nobody, and isn't offered to a later class.
+- **May a trace's timestamps go backward?** They may, as they do when several CPUs record them. The
+  trace isn't sorted: a submission still leaves after those above it in its class, and that counts
+  toward its wait.
+- **Has a rule "matched" if earlier rules took everything that passes its filter?** No. It's listed
+  with the rules that never matched.
+
+## Rules that must always hold
+1. A submission is charged only to the first class, in rule order, whose filter it passes, or to none.
+2. A bucket never holds more tokens than its burst, or fewer than zero.
+3. A submission is never admitted before its arrival time.
+4. Submissions of one class leave in their trace order.
+5. In no stretch of time does a class get more than its burst plus what its rate refills.
+6. No submission waits longer than its bucket and those ahead of it make it.
+7. Every submission is reported once: as admitted, refused or unmetered.
