@@ -1,0 +1,96 @@
+// One class's bucket, and what became of each submission that was charged to it.
+import ./bucket { Bucket, Limit, Nanoseconds, Tokens, parts_per_token }
+
+// A submission, as its class sees it. `line` is its line in the trace.
+pub data Charge { line: Size, arrival: Nanoseconds, cost: Tokens }
+
+pub data Admission { charge: Charge, time: Nanoseconds }
+
+pub fn Admission.wait(self) -> Int { @time - @charge.arrival }
+
+// Both lists are in the order in which the submissions were offered.
+pub type Meter {
+  pub readonly bucket: Bucket,
+  pub readonly admitted: List<Admission> = [],
+  pub readonly refused: List<Charge> = [],
+}
+  // A submission is never admitted before its arrival time.
+  claim every admission in @admitted {
+    admission.charge.arrival <= admission.time <= @bucket.last_debit
+  }
+  // Submissions leave in the order in which they were offered.
+  claim every i in 1..@admitted.size { @admitted[i - 1].time <= @admitted[i].time }
+  // In no stretch of time does the class get more than its burst plus what its rate refills.
+  claim every last in 0..@admitted.size, first in 0..=last {
+    spent(@admitted[first..last + 1])
+      <= allowance(@bucket.limit, @admitted[last].time - @admitted[first].time)
+  }
+  // That stays true because what's still in the bucket also fits within the allowance.
+  claim every i in 0..@admitted.size {
+    spent(@admitted[i..]) + @bucket.level
+      <= allowance(@bucket.limit, @bucket.last_debit - @admitted[i].time)
+  }
+
+// These two are in billionths of a token.
+spec fn spent(admissions: [Admission]) -> Int {
+  admissions.sum(admission => admission.charge.cost) * parts_per_token
+}
+
+spec fn allowance(limit: Limit, nanoseconds: Int) -> Int {
+  limit.burst * parts_per_token + limit.rate * nanoseconds
+}
+
+pub fn Meter.new(limit: Limit) -> Meter {
+  claim result.bucket == Bucket.full(limit)
+  claim result.admitted.is_empty() and result.refused.is_empty()
+
+  Meter { bucket: Bucket.full(limit) }
+}
+
+// Admits the submission as early as it can, or refuses it if even a full bucket couldn't pay.
+pub fn Meter.offer(edit self, charge: Charge) {
+  claim @bucket.limit == old @bucket.limit
+  claim if succeeds { is_offered(old self, charge, self) }
+  claim if fails {
+    not (old @bucket).can_pay(charge.cost, charge.arrival, Int.max_value())
+  }
+
+  if charge.cost > @bucket.limit.burst {
+    @refused.push(charge)
+    return
+  }
+
+  time = @bucket.debit(charge.cost, charge.arrival)
+  @admitted.push(Admission { charge, time })
+}
+
+// Whether `after` is `before` with just this one submission refused, or admitted and paid for at
+// the first nanosecond that's possible.
+pub spec fn is_offered(before: Meter, charge: Charge, after: Meter) -> Bool {
+  if charge.cost > before.bucket.limit.burst {
+    return after.refused == before.refused + [charge]
+      and after.admitted == before.admitted
+      and after.bucket == before.bucket
+  }
+
+  time = after.bucket.last_debit
+  after.admitted == before.admitted + [Admission { charge, time }]
+    and after.refused == before.refused
+    and after.bucket.level == before.bucket.level_at(time) - charge.cost * parts_per_token
+    and before.bucket.can_pay(charge.cost, charge.arrival, time)
+    and every earlier in 0..time {
+      not before.bucket.can_pay(charge.cost, charge.arrival, earlier)
+    }
+}
+
+// The first of the admissions that waited longest.
+pub fn Meter.worst(self) -> Admission? {
+  claim (result is none) == @admitted.is_empty()
+  claim if result is some(worst) {
+    @admitted.has(worst) and every other in @admitted {
+      other.time - other.charge.arrival <= worst.time - worst.charge.arrival
+    }
+  }
+
+  @admitted.max_by(admission => admission.wait())
+}
