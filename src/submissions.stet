@@ -1,0 +1,86 @@
+// Reads a trace, which is CSV with a header and a row for each submission.
+import csv
+import filters
+import ./bucket { Nanoseconds, Tokens }
+import ./input { BadLine }
+
+pub const time_column = "time_ns"
+const bytes_column = "bytes"
+const number_columns: List<Text> = [time_column, bytes_column, "priority"]
+
+// Any other column holds text, unless its name in the header ends with this.
+pub const number_suffix = ":int"
+
+pub type Kind = number | text
+
+// The kind of each column, by name, in the header's order.
+pub type Columns = Map<Text, Kind>
+
+// `fields` has a value for every column, including the time and the bytes.
+pub data Submission { line: Size, arrival: Nanoseconds, bytes: Tokens, fields: filters.Record }
+
+pub type Trace { reader: csv.Reader, pub readonly columns: Columns }
+
+pub fn Trace.open(text: Str) -> Trace {
+  reader = csv.named_reader(text, ',') catch e { fail bad_csv(e) }
+  var columns = Columns()
+  for heading in reader.names {
+    (name, kind) = parse_heading(heading.trim())
+    if columns.has(name) {
+      fail BadLine { line: reader.line, message: "two columns are called {name}" }
+    }
+
+    columns[name] = kind
+  }
+
+  for name in [time_column, bytes_column] {
+    if not columns.has(name) {
+      fail BadLine { line: reader.line, message: "the header has no {name} column" }
+    }
+  }
+
+  Trace { reader, columns }
+}
+
+fn parse_heading(heading: Str) -> (Str, Kind) {
+  if heading.strip_suffix(number_suffix) is some(name) { return (name, :number) }
+  (heading, if number_columns.has(heading) { :number } else { :text })
+}
+
+// Returns none at the end of the trace.
+pub fn Trace.next(edit self) -> Submission? {
+  has_row = @reader.next() catch e { fail bad_csv(e) }
+  if not has_row { return none }
+
+  line = @reader.line
+  var fields = filters.Record(), position = 0
+  for name, kind in @columns {
+    cell = @reader.row[position].trim()
+    position += 1
+    fields[name] = parse_cell(cell, kind)
+      else fail BadLine { line, message: "{name} must be a 64-bit whole number, not \"{cell}\"" }
+  }
+
+  arrival = required_amount(fields, time_column, line)
+  bytes = required_amount(fields, bytes_column, line)
+  Submission { line, arrival, bytes, fields }
+}
+
+fn parse_cell(cell: Str, kind: Kind) -> filters.Value? {
+  if cell.is_empty() { return :null }
+  match kind {
+    :number => :int(try cell.to_int())
+    :text => :text(cell)
+  }
+}
+
+fn required_amount(fields: filters.Record, name: Str, line: Size) -> Int {
+  claim if succeeds { result >= 0 }
+
+  if fields.get(name) is some(:int(amount)) and amount >= 0 { return amount }
+  fail BadLine { line, message: "{name} can't be empty or negative" }
+}
+
+fn bad_csv(error: csv.ParseError) -> BadLine {
+  BadLine { line: error.line, message: "{error.kind.message()}" }
+}

@@ -1,0 +1,51 @@
+fn read_all(text: Str) -> List<Submission> {
+  var reader = Trace.open(text), all = List<Submission>()
+  while reader.next() is some(submission) { all.push(submission) }
+  all
+}
+
+// Returns "LINE: MESSAGE" for a trace's first mistake.
+fn mistake(text: Str) -> Text {
+  _ = read_all(text) catch e { return "{e.line}: {e.message}" }
+  "none"
+}
+
+test "columns are found by name, and each has its kind" {
+  [submission] = read_all("tenant,bytes,sector:int,priority,time_ns\n1001,4096,88,-2,15\n")
+    else panic("there's one row")
+  expect submission.line == 2 and submission.arrival == 15 and submission.bytes == 4096
+  expect submission.fields.get("tenant") == some(:text("1001"))
+  expect submission.fields.get("sector") == some(:int(88))
+  expect submission.fields.get("priority") == some(:int(-2))
+}
+
+test "spaces around a cell are dropped, and an empty cell is null" {
+  submission = read_all("time_ns, bytes, opcode, priority, tenant\n1, 2, read , ,\n")[0]
+  expect submission.fields.get("opcode") == some(:text("read"))
+  expect submission.fields.get("priority") == some(:null)
+  expect submission.fields.get("tenant") == some(:null)
+}
+
+test "line numbers count blank lines and line breaks in a cell" {
+  all = read_all("\u{feff}time_ns,bytes,tenant\r\n\r\n1,0,\"a\nb\"\r\n2,0,c")
+  expect all.map(submission => submission.line) == [3, 5]
+}
+
+test "a bad header is refused" {
+  expect mistake("") == "1: the header has no time_ns column"
+  expect mistake("time_ns,opcode\n") == "1: the header has no bytes column"
+  expect mistake("time_ns,bytes,cpu,cpu:int\n") == "1: two columns are called cpu"
+}
+
+test "a bad row is refused, with its line" {
+  header = "time_ns,bytes\n0,0\n"
+  expect mistake(header + "1.5,0") == `3: time_ns must be a 64-bit whole number, not "1.5"`
+  expect mistake(header + "9223372036854775807,0") == "none"
+  expect mistake(header + "0,9223372036854775808")
+    == `3: bytes must be a 64-bit whole number, not "9223372036854775808"`
+  expect mistake(header + "-1,0") == "3: time_ns can't be empty or negative"
+  expect mistake(header + "1,") == "3: bytes can't be empty or negative"
+  expect mistake(header + "1").starts_with("3: ")
+  expect mistake(header + "1,2,3").starts_with("3: ")
+  expect mistake(header + "\"1,2") == "3: a quote isn't closed"
+}
