@@ -1,0 +1,85 @@
+// Reads the rules file, which has a line for each class:
+//
+//   NAME rate=N burst=N [cost=ops|bytes] where FILTER
+import filters
+import scan
+import ./bucket { Limit, Positive }
+import ./input { BadLine }
+
+// Whether a token pays for a whole submission, or for one of its bytes.
+pub type Cost = ops | bytes
+
+// `line` is the rule's line in its file.
+pub data Class { line: Size, name: Text, limit: Limit, cost: Cost, filter: filters.Filter }
+
+const spaces = ascii_set(" \t")
+const setting_names: List<Text> = ["rate", "burst", "cost"]
+
+// Returns the classes in rule order.
+pub fn parse(text: Str) -> List<Class> {
+  var classes = List<Class>()
+  for index, untrimmed in text.trim_prefix("\u{feff}").lines() {
+    rule = untrimmed.trim()
+    if rule.is_empty() or rule.starts_with("#") { continue }
+
+    line = index + 1
+    class = parse_rule(rule, line)
+    if classes.first_where(other => other.name == class.name) is some(other) {
+      fail BadLine { line, message: "line {other.line} already has a class called {class.name}" }
+    }
+
+    classes.push(class)
+  }
+
+  classes
+}
+
+fn parse_rule(rule: Str, line: Size) -> Class {
+  var scanner = scan.new(rule)
+  name = next_word(edit scanner)
+  if name.contains("=") {
+    fail BadLine { line, message: "a rule begins with its class's name" }
+  }
+
+  settings = parse_settings(edit scanner, line)
+  rate = positive_setting(settings, "rate", line)
+  burst = positive_setting(settings, "burst", line)
+  cost = Cost.from_name(settings.get("cost") else "ops")
+    else fail BadLine { line, message: "cost must be ops or bytes" }
+  filter = filters.parse(rule[scanner.offset()..].trim()) catch e {
+    fail BadLine { line, message: "in the filter, {e.public_message()}" }
+  }
+
+  Class { line, name, limit: Limit { rate, burst }, cost, filter }
+}
+
+// Reads each NAME=VALUE, and the `where` after them.
+fn parse_settings(edit scanner: scan.Scanner, line: Size) -> Map<Text, Text> {
+  var settings = Map<Text, Text>()
+  loop {
+    word = next_word(edit scanner)
+    if word == "where" { return settings }
+    if word.is_empty() {
+      fail BadLine { line, message: "a rule ends with `where` and a filter" }
+    }
+
+    (name, value) = word.cut('=')
+    if value is some(given) and setting_names.has(name) {
+      if settings.has(name) { fail BadLine { line, message: "{name} is given twice" } }
+      settings[name] = given
+    } else {
+      fail BadLine { line, message: "expected rate=N, burst=N, cost=… or `where`, not \"{word}\"" }
+    }
+  }
+}
+
+fn next_word(edit scanner: scan.Scanner) -> Text {
+  scanner.skip_while(spaces)
+  scanner.eat_until_one_of(spaces)
+}
+
+fn positive_setting(settings: Map<Text, Text>, name: Str, line: Size) -> Positive {
+  text = settings.get(name) else fail BadLine { line, message: "{name}=N is missing" }
+  if text.to_int() is some(number) and number >= 1 { return number }
+  fail BadLine { line, message: "{name} must be a whole number from 1 to 2^63 - 1, not \"{text}\"" }
+}

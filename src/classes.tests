@@ -1,0 +1,45 @@
+// Returns "LINE: MESSAGE" for a rules file's first mistake.
+fn mistake(text: Str) -> Text {
+  _ = parse(text) catch e { return "{e.line}: {e.message}" }
+  "none"
+}
+
+test "rules keep their order and their lines" {
+  all = parse(
+    "\u{feff}# limits\r\n\r\n  z rate=5 burst=2 where true\r\n"
+      + "a\tcost=bytes  burst=7 rate=9\twhere tenant = 'where # rate=1'"
+  )
+  expect all.map(class => (class.line, class.name, class.limit, class.cost))
+    == [(3, "z", Limit { rate: 5, burst: 2 }, :ops), (4, "a", Limit { rate: 9, burst: 7 }, :bytes)]
+  expect all[1].filter == filters.compare("tenant", :equal, :text("where # rate=1"))
+}
+
+test "a file may have no rules" { expect parse("# nothing yet\n").is_empty() }
+
+test "any rate and burst read back" (rate: Positive, burst: Positive, cost: Cost) {
+  class = parse("a rate={rate} burst={burst} cost={cost.name} where true")[0]
+  expect class.limit == Limit { rate, burst } and class.cost == cost
+}
+
+test "a bad rule is refused, with its line" {
+  expect mistake("\nrate=1 burst=1 where true") == "2: a rule begins with its class's name"
+  expect mistake("a burst=1 where true") == "1: rate=N is missing"
+  expect mistake("a rate=1 where true") == "1: burst=N is missing"
+  expect mistake("a rate=1 rate=2 burst=1 where true") == "1: rate is given twice"
+  expect mistake("a rate=1 burst=1 cost=sectors where true") == "1: cost must be ops or bytes"
+  expect mistake("a rate=1 burst=1") == "1: a rule ends with `where` and a filter"
+  expect mistake("a rate=1 burst=1 bytes=1")
+    == "1: expected rate=N, burst=N, cost=… or `where`, not \"bytes=1\""
+  expect mistake("a rate=1 burst=1 where bytes =")
+    == "1: in the filter, expected a name or a value at byte 7"
+  expect mistake("a rate=1 burst=1 where").starts_with("1: in the filter, the filter is blank")
+  expect mistake("a rate=1 burst=1 where true\na rate=2 burst=2 where false")
+    == "2: line 1 already has a class called a"
+}
+
+test "a rate or a burst is a positive whole number" {
+  bad = each("0", "-1", "1.5", "4k", "", "9223372036854775808")
+  reason = "must be a whole number from 1 to 2^63 - 1, not \"{bad}\""
+  expect mistake("a rate={bad} burst=1 where true") == "1: rate {reason}"
+  expect mistake("a rate=1 burst={bad} where true") == "1: burst {reason}"
+}
