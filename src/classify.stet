@@ -1,0 +1,106 @@
+// Decides which class a submission belongs to.
+import filters { Comparison, Filter, Operand }
+import ./classes { Class }
+import ./input { BadLine }
+import ./submissions { Columns, Kind, Submission }
+
+// Whether the class at `chosen` is the first whose filter the submission passes. If `chosen` is
+// none, whether it passes no filter at all.
+pub spec fn is_first_match(classes: [Class], submission: Submission, chosen: Size?) -> Bool {
+  if chosen is some(first) {
+    first < classes.size
+      and classes[first].filter.matches(submission.fields) == some(true)
+      and every i in 0..first { classes[i].filter.matches(submission.fields) == some(false) }
+  } else {
+    every class in classes { class.filter.matches(submission.fields) == some(false) }
+  }
+}
+
+// The classes must have passed `check` for this submission's trace.
+pub fn first_match(classes: [Class], submission: Submission) -> Size? {
+  claim is_first_match(classes, submission, result)
+
+  for position, class in classes {
+    if passes(class, submission) { return position }
+  }
+
+  none
+}
+
+pub fn passes(class: Class, submission: Submission) -> Bool {
+  class.filter.matches(submission.fields)
+    else panic("the filter was checked against the trace's columns")
+}
+
+// Fails if a filter names a column that the trace lacks, or compares a number with a text. This
+// looks at every part of every filter, so a mistake is found even if no submission would reach it.
+pub fn check(classes: [Class], columns: Columns) {
+  for class in classes {
+    check_filter(class.filter, columns, class.line)
+    if class.filter.paths() is none {
+      fail BadLine { line: class.line, message: "the filter is nested too deeply" }
+    }
+  }
+}
+
+// `filters.parse` limits how deep this recursion can go.
+fn check_filter(filter: Filter, columns: Columns, line: Size) {
+  match filter {
+    :all_of(parts) | :any_of(parts) | :none_of(parts) => for part in parts {
+      check_filter(part, columns, line)
+    }
+    :compare(left, comparison, right) => check_comparison(left, comparison, right, columns, line)
+    :one_of(operand, values) => {
+      _ = kind_of(operand, columns, line)
+      for value in values {
+        check_comparison(operand, :equal, :value(value), columns, line)
+      }
+    }
+    :is_null(operand) => _ = kind_of(operand, columns, line)
+    :exists(name, _) => fail BadLine {
+      line,
+      message: "{name.text} has no parts. Put a column's name in backticks if it has a dot",
+    }
+  }
+}
+
+fn check_comparison(
+  left: Operand,
+  comparison: Comparison,
+  right: Operand,
+  columns: Columns,
+  line: Size,
+) {
+  left_kind = kind_of(left, columns, line)
+  right_kind = kind_of(right, columns, line)
+  if left_kind != right_kind {
+    fail BadLine {
+      line,
+      message: "can't compare {describe(left, left_kind)} with {describe(right, right_kind)}",
+    }
+  }
+
+  if comparison is :contains | :starts_with | :like and left_kind is :number {
+    fail BadLine { line, message: "{comparison.name} needs text, not {describe(left, left_kind)}" }
+  }
+}
+
+fn kind_of(operand: Operand, columns: Columns, line: Size) -> Kind {
+  match operand {
+    :field(name) if name.levels_up > 0 => fail BadLine { line, message: "a name can't have a ^" }
+    :field(name) => columns.get(name.text) else fail BadLine {
+      line,
+      message: "the trace has no {name.text} column. If that's a text, put it in quotes",
+    }
+    :value(:int(_) | :float(_) | :decimal(_)) => :number
+    :value(:text(_)) => :text
+    :value(:null | :bool(_) | :date(_) | :time(_)) => fail BadLine {
+      line,
+      message: "a column has to be compared with a number or a text",
+    }
+  }
+}
+
+fn describe(operand: Operand, kind: Kind) -> Text {
+  if operand is :field(name) { "the {kind.name} column {name.text}" } else { "a {kind.name}" }
+}

@@ -1,0 +1,87 @@
+import ./classes
+import ./submissions { Trace }
+
+const header = "time_ns,opcode,bytes,priority,tenant\n"
+
+fn classes_for(filter_texts: [Str]) -> List<Class> {
+  var rules = ""
+  for i, filter in filter_texts { rules.add("c{i} rate=1 burst=1 where {filter}\n") }
+  all = classes.parse(rules)
+  check(all, Trace.open(header).columns)
+  all
+}
+
+fn submission_of(row: Str) -> Submission {
+  text = header + row
+  var reader = Trace.open(text)
+  reader.next() else panic("there's one row")
+}
+
+fn mistake(filter: Str) -> Text {
+  _ = classes_for(["true", filter]) catch e { return "{e.line}: {e.message}" }
+  "none"
+}
+
+test "the first filter that passes decides" {
+  all = classes_for(["opcode = 'write' and bytes >= 4096", "tenant in ('a', 'b')", "priority < 2"])
+  expect first_match(all, submission_of("0,write,4096,0,a")) == 0
+  expect first_match(all, submission_of("0,write,4095,0,a")) == 1
+  expect first_match(all, submission_of("0,WRITE,4096,1,c")) == 2
+  expect first_match(all, submission_of("0,read,4096,2,c")) is none
+  expect first_match([], submission_of("0,read,4096,2,c")) is none
+}
+
+test "an empty cell equals null, and nothing else" {
+  all = classes_for(["priority < 9 or priority >= 9 or tenant = ''", "priority = null"])
+  expect first_match(all, submission_of("0,flush,0,,")) == 1
+}
+
+test "a filter that doesn't fit the trace is refused, even where it would never be tried" {
+  expect mistake("true or opcode = read")
+    == "2: the trace has no read column. If that's a text, put it in quotes"
+  expect mistake("size = null").starts_with("2: the trace has no size column")
+  expect mistake("size in ()").starts_with("2: the trace has no size column")
+  expect mistake("tenant = 7") == "2: can't compare the text column tenant with a number"
+  expect mistake("not bytes in (1, '4k')") == "2: can't compare the number column bytes with a text"
+  expect mistake("bytes contains 4") == "2: contains needs text, not the number column bytes"
+  expect mistake("priority") == "2: a column has to be compared with a number or a text"
+  expect mistake("^bytes = 1") == "2: a name can't have a ^"
+  expect mistake("tenant.name = 'a'").starts_with("2: tenant has no parts")
+}
+
+const operands: List<Text> = [
+  "bytes", "priority", "tenant", "size", "tenant.name", "^bytes", "1", "1.5", "1e400", "'a'",
+  "null", "true", "2027-01-07",
+]
+
+const comparisons: List<Text> = ["=", "!=", "<", ">=", "contains", "starts_with", "not like"]
+
+test "any comparison that's accepted has an answer for every row" {
+  rows = [submission_of("0,read,1,1,a"), submission_of("0,,0,,")]
+  var filter_texts = List<Text>(), accepted = 0
+  for left in operands {
+    for right in operands {
+      filter_texts.push("{left} in (2, {right})")
+      for comparison in comparisons { filter_texts.push("{left} {comparison} {right}") }
+    }
+  }
+
+  for filter in filter_texts {
+    all = classes_for([filter]) catch _ { continue }
+    accepted += 1
+    for row in rows { expect all[0].filter.matches(row.fields) is not none }
+  }
+
+  expect accepted > 100
+}
+
+test "a filter of any depth is either refused or has an answer" {
+  depth = each(1, 10, 20, 30, 31, 32, 33, 50, 64, 65, 100, 10_000)
+  opening = each("not (bytes = 1 and ", "(bytes = 2 or bytes = 1 and not ")
+  all = classes_for([opening.repeat(depth) + "bytes = 1" + ")".repeat(depth)]) catch e {
+    expect depth > 10 and e.message.contains("deep")
+    return
+  }
+
+  expect passes(all[0], submission_of("0,read,1,1,a")) == (depth % 2 == 0)
+}
