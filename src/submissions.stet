@@ -4,12 +4,12 @@ import filters
 import ./bucket { Nanoseconds, Tokens }
 import ./input { BadLine }
 
-pub const time_column = "time_ns"
+const time_column = "time_ns"
 const bytes_column = "bytes"
 const number_columns: List<Text> = [time_column, bytes_column, "priority"]
 
 // Any other column holds text, unless its name in the header ends with this.
-pub const number_suffix = ":int"
+const number_suffix = ":int"
 
 pub type Kind = number | text
 
@@ -18,6 +18,18 @@ pub type Columns = Map<Text, Kind>
 
 // `fields` has a value for every column, including the time and the bytes.
 pub data Submission { line: Size, arrival: Nanoseconds, bytes: Tokens, fields: filters.Record }
+
+// Returns the fields other than the time, as in `opcode="read" bytes=512`, without the empty ones.
+pub fn Submission.describe(self) -> Text {
+  var parts = List<Text>()
+  for name, value in @fields {
+    if name == time_column { continue }
+    if value is :int(number) { parts.push("{name}={number}") }
+    if value is :text(text) { parts.push("{name}=\"{text}\"") }
+  }
+
+  parts.join(" ")
+}
 
 pub type Trace { reader: csv.Reader, pub readonly columns: Columns }
 

@@ -1,0 +1,78 @@
+// Plays a trace against the classes, one submission at a time.
+import ./bucket { Nanoseconds, Tokens }
+import ./classes { Class }
+import ./classify { first_match, is_first_match }
+import ./input { BadLine }
+import ./meter { Charge, Meter, is_offered }
+import ./submissions { Submission, Trace }
+
+// A submission that matched no class. Its fields are kept as text, which takes far less memory.
+pub data Unmetered { line: Size, arrival: Nanoseconds, description: Text }
+
+// Each class has the meter at its own position.
+pub type Replay {
+  pub readonly classes: List<Class>,
+  pub readonly meters: List<Meter>,
+  pub readonly unmetered: List<Unmetered> = [],
+}
+  claim @meters.size == @classes.size
+  claim every i in 0..@classes.size { @meters[i].bucket.limit == @classes[i].limit }
+
+// The classes must have passed `classify.check` for this trace.
+pub fn run(take classes: List<Class>, edit recorded: Trace) -> Replay {
+  var replay = Replay.new(classes)
+  while recorded.next() is some(submission) { replay.submit(submission) }
+  replay
+}
+
+fn Replay.new(take classes: List<Class>) -> Replay {
+  meters = classes.map(class => Meter.new(class.limit))
+  Replay { classes, meters }
+}
+
+fn Replay.submit(edit self, submission: Submission) {
+  spec chosen = first_match(old @classes, submission)
+
+  claim identical(@classes, old @classes)
+  claim is_first_match(old @classes, submission, chosen)
+
+  // No other class is charged anything.
+  claim every i in 0..@meters.size { chosen == some(i) or @meters[i] == (old @meters)[i] }
+
+  // The chosen class is charged exactly once.
+  claim if succeeds and chosen is some(i) {
+    charge = Charge {
+      line: submission.line,
+      arrival: submission.arrival,
+      cost: if @classes[i].cost is :bytes { submission.bytes } else { 1 },
+    }
+
+    is_offered((old @meters)[i], charge, @meters[i]) and @unmetered == old @unmetered
+  }
+
+  // With no class, it's listed as unmetered.
+  claim if chosen is none {
+    succeeds
+      and @unmetered.map(each => each.line)
+        == (old @unmetered).map(each => each.line) + [submission.line]
+  }
+
+  line = submission.line
+  arrival = submission.arrival
+  position = first_match(@classes, submission) else {
+    @unmetered.push(Unmetered { line, arrival, description: submission.describe() })
+    return
+  }
+
+  cost = cost_of(submission, @classes[position])
+  @meters[position].offer(Charge { line, arrival, cost }) catch _ {
+    fail BadLine { line, message: "this submission would be admitted after 2^63 - 1 ns" }
+  }
+}
+
+fn cost_of(submission: Submission, class: Class) -> Tokens {
+  match class.cost {
+    :ops => 1
+    :bytes => submission.bytes
+  }
+}
