@@ -1,0 +1,97 @@
+// Writes a finished replay as text for a terminal.
+import printf
+import unicode
+import ./classes { Class }
+import ./meter { Admission, Meter }
+import ./replay { Replay }
+
+// Passes the report to `print` a line at a time, since it may have millions of them.
+pub fn write<E>(replay: Replay, print: fn(Str) fails E) {
+  for line in class_table(replay).lines() { print(line) }
+  for i, class in replay.classes { write_class(class, replay.meters[i], print) }
+
+  print("")
+  print("Submissions that passed unmetered: {replay.unmetered.size}")
+  for each in replay.unmetered {
+    print("  line {each.line}, at {each.arrival} ns: {safe(each.description)}")
+  }
+
+  unmatched = never_matched(replay)
+  print("")
+  print("Rules that never matched: {unmatched.size}")
+  for line in unmatched { print("  {line}") }
+}
+
+fn class_table(replay: Replay) -> Text {
+  var rows: List<List<Text>> = [["class", "admitted", "refused", "worst_wait_ns", "worst_line"]]
+  for i, class in replay.classes {
+    meter = replay.meters[i]
+    worst = meter.worst()
+    rows.push([
+      class.name,
+      "{meter.admitted.size}",
+      "{meter.refused.size}",
+      worst.map(admission => "{admission.wait()}") else "-",
+      worst.map(admission => "{admission.charge.line}") else "-",
+    ])
+  }
+
+  unicode.format_table(rows, [:left, :right, :right, :right, :right])
+}
+
+fn write_class<E>(class: Class, meter: Meter, print: fn(Str) fails E) {
+  if not meter.admitted.is_empty() {
+    print("")
+    print("Admitted by {safe(class.name)}:")
+    write_waits(meter.admitted, print)
+  }
+
+  if not meter.refused.is_empty() {
+    print("")
+    print("Refused by {safe(class.name)}, as larger than its burst of {class.limit.burst}:")
+    for charge in meter.refused {
+      print("  line {charge.line}, at {charge.arrival} ns: bytes={charge.cost}")
+    }
+  }
+}
+
+const wait_headings: List<Text> = ["line", "arrival_ns", "admitted_ns", "wait_ns"]
+
+fn wait_cells(admission: Admission) -> [Int; 4] {
+  [admission.charge.line, admission.charge.arrival, admission.time, admission.wait()]
+}
+
+// This pads the cells itself, since `unicode.format_table` would need them all in memory at once.
+fn write_waits<E>(admitted: [Admission], print: fn(Str) fails E) {
+  var largest = [0; 4]
+  for admission in admitted {
+    for column, cell in wait_cells(admission) { largest[column] = max(largest[column], cell) }
+  }
+
+  widths = List.filled_by(4, column => max(wait_headings[column].size, "{largest[column]}".size))
+  print(padded_row(wait_headings, widths))
+  for admission in admitted {
+    print(padded_row(wait_cells(admission).map(cell => "{cell}"), widths))
+  }
+}
+
+fn padded_row(cells: [Text], widths: [Int]) -> Text {
+  var row = ""
+  for column, cell in cells { row.add(cell.pad_start(2 + widths[column])) }
+  row
+}
+
+fn never_matched(replay: Replay) -> List<Text> {
+  var lines = List<Text>()
+  for i, class in replay.classes {
+    meter = replay.meters[i]
+    if meter.admitted.is_empty() and meter.refused.is_empty() {
+      lines.push("{safe(class.name)}, on line {class.line} of the rules")
+    }
+  }
+
+  lines
+}
+
+// Text from either file mustn't be able to add a line to the report, or control the terminal.
+fn safe(text: Str) -> Text { printf.replace_control_chars(text) }
