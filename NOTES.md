@@ -10,7 +10,7 @@
   trace isn't sorted: a submission still leaves after those above it in its class, and that counts
   toward its wait.
 - **Has a rule "matched" if earlier rules took everything that passes its filter?** No. It's listed
-  with the rules that never matched.
+  with the rules that never matched, and marked as shadowed.
 
 ## Rules that must always hold
 1. A submission is charged only to the first class, in rule order, whose filter it passes, or to none.

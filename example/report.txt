@@ -27,5 +27,5 @@ Submissions that passed unmetered: 1
   line 8, at 600000 ns: opcode="flush" bytes=0 priority=4 tenant="db"
 
 Rules that never matched: 2
-  backups, on line 5 of the rules
-  discards, on line 6 of the rules
+  backups (rules line 5): shadowed, as when writes took trace line 4
+  discards (rules line 6): no submission passes its filter

@@ -83,6 +83,8 @@ pub spec fn is_offered(before: Meter, charge: Charge, after: Meter) -> Bool {
     }
 }
 
+pub fn Meter.is_unused(self) -> Bool { @admitted.is_empty() and @refused.is_empty() }
+
 // The first of the admissions that waited longest.
 pub fn Meter.worst(self) -> Admission? {
   claim (result is none) == @admitted.is_empty()

@@ -1,7 +1,7 @@
 // Plays a trace against the classes, one submission at a time.
 import ./bucket { Nanoseconds, Tokens }
 import ./classes { Class }
-import ./classify { first_match, is_first_match }
+import ./classify { first_match, is_first_match, passes }
 import ./input { BadLine }
 import ./meter { Charge, Meter, is_offered }
 import ./submissions { Submission, Trace }
@@ -9,11 +9,16 @@ import ./submissions { Submission, Trace }
 // A submission that matched no class. Its fields are kept as text, which takes far less memory.
 pub data Unmetered { line: Size, arrival: Nanoseconds, description: Text }
 
-// Each class has the meter at its own position.
+// A submission that passed one class's filter, but went to the earlier class at `taken_by`.
+pub data Shadow { line: Size, taken_by: Size }
+
+// A class's meter is at its own position, which is also its key in `shadows`. That has the first
+// submission that a class lost to an earlier one before it had any of its own.
 pub type Replay {
   pub readonly classes: List<Class>,
   pub readonly meters: List<Meter>,
   pub readonly unmetered: List<Unmetered> = [],
+  pub readonly shadows: Map<Size, Shadow> = Map(),
 }
   claim @meters.size == @classes.size
   claim every i in 0..@classes.size { @meters[i].bucket.limit == @classes[i].limit }
@@ -62,6 +67,14 @@ fn Replay.submit(edit self, submission: Submission) {
   position = first_match(@classes, submission) else {
     @unmetered.push(Unmetered { line, arrival, description: submission.describe() })
     return
+  }
+
+  for later in position + 1..@classes.size {
+    if @meters[later].is_unused()
+        and not @shadows.has(later)
+        and passes(@classes[later], submission) {
+      @shadows[later] = Shadow { line, taken_by: position }
+    }
   }
 
   cost = cost_of(submission, @classes[position])

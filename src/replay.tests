@@ -111,6 +111,15 @@ test "a replay agrees with the model" (rules: List<Rule>, rows: List<Row>) {
     too_large = taken.filter(((_, row)) => rule.price(row) > rule.burst)
     expect replay.waits(i) == model_waits(rule, affordable)
     expect replay.meters[i].refused.map(charge => Int(charge.line)) == too_large.map(each => each.0)
+
+    if taken.is_empty() {
+      shadow = rows.find_where(row => rule.accepts(row)).map(at => Shadow {
+        line: at + 2,
+        taken_by: rules.find_where(other => other.accepts(rows[at])) else panic("this one does"),
+      })
+
+      expect replay.shadows.get(i) == shadow
+    }
   }
 
   expect replay.unmetered.map(each => Int(each.line)) == left.map(each => each.0)

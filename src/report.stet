@@ -84,10 +84,15 @@ fn padded_row(cells: [Text], widths: [Int]) -> Text {
 fn never_matched(replay: Replay) -> List<Text> {
   var lines = List<Text>()
   for i, class in replay.classes {
-    meter = replay.meters[i]
-    if meter.admitted.is_empty() and meter.refused.is_empty() {
-      lines.push("{safe(class.name)}, on line {class.line} of the rules")
+    if not replay.meters[i].is_unused() { continue }
+
+    reason = if replay.shadows.get(i) is some(shadow) {
+      "shadowed, as when {replay.classes[shadow.taken_by].name} took trace line {shadow.line}"
+    } else {
+      "no submission passes its filter"
     }
+
+    lines.push(safe("{class.name} (rules line {class.line}): {reason}"))
   }
 
   lines
