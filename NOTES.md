@@ -8,7 +8,7 @@
   no tokens, holds up nobody, and isn't offered to a later class.
 - **May a trace's timestamps go backward?** They may, as they do when several CPUs record them. The
   trace isn't sorted: a submission still leaves after those above it in its class, and that counts
-  toward its wait.
+  toward its wait. The report has a note for each class in which that happens.
 - **Has a rule "matched" if earlier rules took everything that passes its filter?** No. It's listed
   with the rules that never matched, and marked as shadowed.
 

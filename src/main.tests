@@ -45,6 +45,21 @@ test "a rule that only refused has still matched" with scenarios {
   })
 }
 
+test "time that goes backward within a class is pointed out" with scenarios {
+  with_tool(() => {
+    write_file("rules", "a rate=1 burst=9 where bytes = 1\nb rate=1 burst=9 where true")
+    result = run_command("rules -", input: "time_ns,bytes\n50,1\n10,2\n10,2\n20,1\n5,1\n")
+    expect result.exit_code == 0
+    expect result.stdout.lines()[..5].join("\n") == """
+      class  admitted  refused  worst_wait_ns  worst_line
+      a             3        0             45           6
+      b             2        0              0           3
+      Note: time goes backward in a, first on trace line 5. Its submissions still leave in trace order.
+
+      """
+  })
+}
+
 test "a cell can't add a line to the report or control the terminal" with scenarios {
   with_tool(() => {
     write_file("rules", "")

@@ -85,6 +85,15 @@ pub spec fn is_offered(before: Meter, charge: Charge, after: Meter) -> Bool {
 
 pub fn Meter.is_unused(self) -> Bool { @admitted.is_empty() and @refused.is_empty() }
 
+// The first admitted submission that arrived before the one ahead of it, if there is one.
+pub fn Meter.first_out_of_order(self) -> Charge? {
+  for i in 1..@admitted.size {
+    if @admitted[i].charge.arrival < @admitted[i - 1].charge.arrival { return @admitted[i].charge }
+  }
+
+  none
+}
+
 // The first of the admissions that waited longest.
 pub fn Meter.worst(self) -> Admission? {
   claim (result is none) == @admitted.is_empty()

@@ -8,6 +8,13 @@ import ./replay { Replay }
 // Passes the report to `print` a line at a time, since it may have millions of them.
 pub fn write<E>(replay: Replay, print: fn(Str) fails E) {
   for line in class_table(replay).lines() { print(line) }
+  for i, class in replay.classes {
+    charge = replay.meters[i].first_out_of_order() else continue
+    print(
+      "Note: time goes backward in {safe(class.name)}, first on trace line {charge.line}. Its submissions still leave in trace order."
+    )
+  }
+
   for i, class in replay.classes { write_class(class, replay.meters[i], print) }
 
   print("")
