@@ -1,4 +1,4 @@
-// opthrottle RULES TRACE
+// opthrottle [--summary] RULES TRACE
 //
 // Reads both files, replays the trace against the rules, and prints the report.
 import cli
@@ -15,9 +15,12 @@ import ./submissions { Trace }
 data Options {
   rules: cli.File,        // a line for each class: NAME rate=N burst=N [cost=bytes] where FILTER
   trace: cli.FileOrDash,  // CSV with time_ns, bytes and other columns, or - for standard input
+  summary: Bool,          // leave out the lines about single submissions
 }
 
-Options is cli.Cli { rules as "RULES", trace as "TRACE" }
+Options is cli.Cli {
+  rules as "RULES", trace as "TRACE", summary as "-s --summary"
+}
 
 type Failure = bad_rules(BadLine) | bad_trace(BadLine) | read_failed(Text) | write_failed(Text)
 
@@ -38,7 +41,8 @@ fn read_text(path: Path?) -> Text {
 
 fn run(options: Options) {
   finished = replay_texts(read_text(options.rules.path()), read_text(options.trace.path()))
-  io.with_stdout(add => report.write(finished, line => add("{line}\n"))) catch e {
+  detail: report.Detail = if options.summary { :summary } else { :full }
+  io.with_stdout(add => report.write(finished, detail, line => add("{line}\n"))) catch e {
     fail Failure.write_failed("the report is incomplete: {e}")
   }
 }

@@ -27,6 +27,27 @@ test "the example's report, from a file or from standard input" with scenarios {
   })
 }
 
+test "a summary has the totals and the rules that never matched" with scenarios {
+  expected = """
+    class     admitted  refused  worst_wait_ns  worst_line
+    urgent           1        0              0           6
+    writes           2        1       62400000           5
+    reads            3        0        3300000           9
+    backups          0        0              -           -
+    discards         0        0              -           -
+
+    Submissions that passed unmetered: 1
+
+    Rules that never matched: 2
+      backups (rules line 5): shadowed, as when writes took trace line 4
+      discards (rules line 6): no submission passes its filter
+
+    """
+  with_tool(() => {
+    expect run_command("--summary rules trace") == CommandResult { stdout: expected }
+  })
+}
+
 test "no rules and no submissions make an empty report" with scenarios {
   with_tool(() => {
     write_file("rules", "")
@@ -117,6 +138,6 @@ test "damaged input doesn't hang or crash the program" (
   rows: Text = if is_in_rules { example_trace } else { damaged(example_trace, position, new_byte) }
   _ = tasks.isolated(limits: tasks.Limits { cpu: :total(1s), memory: 1 << 28 }, () => {
     finished = replay_texts(rules, rows) catch _ { return }
-    report.write(finished, _ => {})
+    report.write(finished, :full, _ => {})
   })
 }

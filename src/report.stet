@@ -5,8 +5,11 @@ import ./classes { Class }
 import ./meter { Admission, Meter }
 import ./replay { Replay }
 
+// A summary leaves out the lines about single submissions.
+pub type Detail = summary | full
+
 // Passes the report to `print` a line at a time, since it may have millions of them.
-pub fn write<E>(replay: Replay, print: fn(Str) fails E) {
+pub fn write<E>(replay: Replay, detail: Detail, print: fn(Str) fails E) {
   for line in class_table(replay).lines() { print(line) }
   for i, class in replay.classes {
     charge = replay.meters[i].first_out_of_order() else continue
@@ -15,12 +18,16 @@ pub fn write<E>(replay: Replay, print: fn(Str) fails E) {
     )
   }
 
-  for i, class in replay.classes { write_class(class, replay.meters[i], print) }
+  if detail is :full {
+    for i, class in replay.classes { write_class(class, replay.meters[i], print) }
+  }
 
   print("")
   print("Submissions that passed unmetered: {replay.unmetered.size}")
-  for each in replay.unmetered {
-    print("  line {each.line}, at {each.arrival} ns: {safe(each.description)}")
+  if detail is :full {
+    for each in replay.unmetered {
+      print("  line {each.line}, at {each.arrival} ns: {safe(each.description)}")
+    }
   }
 
   unmatched = never_matched(replay)
