@@ -20,3 +20,18 @@
 5. In no stretch of time does a class get more than its burst plus what its rate refills.
 6. No submission waits longer than its bucket and those ahead of it make it.
 7. Every submission is reported once: as admitted, refused or unmetered.
+
+## Other rules
+- Waiting is for tokens and for earlier submissions of the same class. The device itself takes no
+  time, and classes don't hold each other up.
+- Tokens refill evenly, and fractions of one are kept. A wait is rounded up to a whole nanosecond.
+- The replay goes on past the trace's last timestamp, until every queue is empty.
+- A submission of 0 bytes in a `cost=bytes` class is free, but still waits its turn.
+- If several submissions share the worst wait, the report names the first.
+- Two classes can't have the same name. A name is one word, with no `=`.
+- A filter that names a column that the trace lacks, or compares a number with a text, is a mistake
+  in the rules, even if no submission would reach it.
+- Spaces around a trace's cells are dropped. An empty cell fails every comparison but `= null`, and
+  so it passes a negated one, such as `!= 3`.
+- Numbers go up to 2^63 - 1. An admission later than that many nanoseconds is a mistake in the trace.
+- The first mistake ends the run, and no report is printed.
