@@ -44,15 +44,20 @@ fn Replay.submit(edit self, submission: Submission) {
   // No other class is charged anything.
   claim every i in 0..@meters.size { chosen == some(i) or @meters[i] == (old @meters)[i] }
 
-  // The chosen class is charged exactly once.
-  claim if succeeds and chosen is some(i) {
+  // The chosen class is charged exactly once, unless the clock would run out first.
+  claim if chosen is some(i) {
     charge = Charge {
       line: submission.line,
       arrival: submission.arrival,
       cost: if @classes[i].cost is :bytes { submission.bytes } else { 1 },
     }
 
-    is_offered((old @meters)[i], charge, @meters[i]) and @unmetered == old @unmetered
+    if succeeds {
+      is_offered((old @meters)[i], charge, @meters[i]) and @unmetered == old @unmetered
+    } else {
+      charge.cost <= @classes[i].limit.burst
+        and not (old @meters)[i].bucket.can_pay(charge.cost, charge.arrival, Int.max_value())
+    }
   }
 
   // With no class, it's listed as unmetered.
