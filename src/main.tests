@@ -71,13 +71,13 @@ test "time that goes backward within a class is pointed out" with scenarios {
     write_file("rules", "a rate=1 burst=9 where bytes = 1\nb rate=1 burst=9 where true")
     result = run_command("rules -", input: "time_ns,bytes\n50,1\n10,2\n10,2\n20,1\n5,1\n")
     expect result.exit_code == 0
-    expect result.stdout.lines()[..5].join("\n") == """
-      class  admitted  refused  worst_wait_ns  worst_line
-      a             3        0             45           6
-      b             2        0              0           3
-      Note: time goes backward in a, first on trace line 5. Its submissions still leave in trace order.
-
-      """
+    expect result.stdout.starts_with(
+      "class  admitted  refused  worst_wait_ns  worst_line\n"
+        + "a             3        0             45           6\n"
+        + "b             2        0              0           3\n"
+        + "Note: time goes backward in a, first on trace line 5."
+        + " Its submissions still leave in trace order.\n\n"
+    )
   })
 }
 

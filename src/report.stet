@@ -14,7 +14,8 @@ pub fn write<E>(replay: Replay, detail: Detail, print: fn(Str) fails E) {
   for i, class in replay.classes {
     charge = replay.meters[i].first_out_of_order() else continue
     print(
-      "Note: time goes backward in {safe(class.name)}, first on trace line {charge.line}. Its submissions still leave in trace order."
+      "Note: time goes backward in {safe(class.name)}, first on trace line {charge.line}."
+        + " Its submissions still leave in trace order."
     )
   }
 

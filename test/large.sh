@@ -12,12 +12,13 @@ END
 awk 'BEGIN {
   split("read read write flush", opcodes)
   print "time_ns,opcode,bytes,priority,tenant"
-  for (i = 0; i < 1000000; i++) printf "%d,%s,4096,4,t%d\n", int(i / 4) * 4000, opcodes[i % 4 + 1], i % 7
+  for (i = 0; i < 1000000; i++)
+    printf "%d,%s,4096,4,t%d\n", int(i / 4) * 4000, opcodes[i % 4 + 1], i % 7
 }' > trace
 
 "$PROGRAM" rules trace > out
 
-# Both classes fall further and further behind, so the last of each, at 999,996,000 ns, waits longest.
+# Both classes fall ever further behind, so the last of each, at 999,996,000 ns, waits longest.
 # After the burst, a read leaves every 10,000 ns: (500,000 - 10) * 10,000 - 999,996,000.
 # A write leaves every 5,000 ns: (250,000 - 2) * 5,000 - 999,996,000.
 cat > expected <<'END'
@@ -31,4 +32,5 @@ grep -qx 'Submissions that passed unmetered: 250000' out
 
 # Each line of the trace is in the report exactly once.
 awk 'BEGIN { for (line = 2; line <= 1000001; line++) print line }' > lines
-awk '$1 ~ /^[0-9]+$/ { print $1 } $1 == "line" && $3 == "at" { print $2 + 0 }' out | sort -n | cmp lines -
+awk '$1 ~ /^[0-9]+$/ { print $1 } $1 == "line" && $3 == "at" { print $2 + 0 }' out |
+  sort -n | cmp lines -
