@@ -60,12 +60,13 @@ For each submission that's replayed, with any rates, bursts and times:
 - A bucket never holds more tokens than its burst, or fewer than zero.
 - It's never admitted before its arrival time, or before one that its class was given earlier.
 - It's admitted at the first nanosecond at which it has arrived, it's next and its tokens are there.
-  It's refused only if it costs more than the burst.
+  It's refused only if it costs more than the burst. It's an error only if its time would come
+  after 2^63 - 1 ns.
 - In no stretch of time does a class get more than its burst plus what its rate refills.
 - The submission that's picked as a class's worst waited at least as long as any other in it.
 
 ## What's only tested
-Reading both files, checking the filters against the trace's columns, handing every row to the replay
-in trace order, finding the rules that never matched, and printing the report. The tests compare
-replays with a model that steps a nanosecond at a time, and run a million submissions through the
-built program. That a checked filter has an answer for a row is also checked on every call.
+Reading both files, checking the filters against the trace's columns, handing every row to the
+replay in trace order, finding the rules that never matched, and printing the report. The tests
+compare replays with a model that steps a nanosecond at a time, and run a million submissions
+through the built program. That a filter has an answer for a row is also checked on every call.
