@@ -1,9 +1,13 @@
 import ./classes
+import ./model { Row, Rule }
 
-fn replayed(rules: Str, rows: Str) -> Replay {
-  text = "time_ns,opcode,bytes\n" + rows
+fn replayed_texts(rules: Str, text: Str) -> Replay {
   var recorded = Trace.open(text)
   run(classes.parse(rules), edit recorded)
+}
+
+fn replayed(rules: Str, rows: Str) -> Replay {
+  replayed_texts(rules, "time_ns,opcode,bytes\n" + rows)
 }
 
 // The line and the wait of each submission that a class admitted.
@@ -44,72 +48,15 @@ test "a wait past the end of the clock names its line" {
   ) fails BadLine { line: 3, .. }
 }
 
-// ## A model that steps through time a nanosecond at a time, and counts tenths of a token
-
-type Opcode = read | write | flush
-type Small = Int where 1 <= it <= 12
-type Bytes = Int where 0 <= it <= 14
-type Time = Int where 0 <= it <= 60
-data Row { time: Time, opcode: Opcode, bytes: Bytes }
-
-type Condition = anything | opcode_is(Opcode) | opcode_is_not(Opcode) | at_least(Bytes)
-data Rule { condition: Condition, tenths_a_nanosecond: Small, burst: Small, is_by_bytes: Bool }
-
-fn Rule.text(self, name: Str) -> Text {
-  filter = match @condition {
-    :anything => "true"
-    :opcode_is(opcode) => "opcode = '{opcode.name}'"
-    :opcode_is_not(opcode) => "opcode != '{opcode.name}'"
-    :at_least(bytes) => "bytes >= {bytes}"
-  }
-
-  cost = if @is_by_bytes { "cost=bytes" } else { "" }
-  "{name} rate={@tenths_a_nanosecond}00000000 burst={@burst} {cost} where {filter}\n"
-}
-
-fn Rule.accepts(self, row: Row) -> Bool {
-  match @condition {
-    :anything => true
-    :opcode_is(opcode) => row.opcode == opcode
-    :opcode_is_not(opcode) => row.opcode != opcode
-    :at_least(bytes) => row.bytes >= bytes
-  }
-}
-
-fn Rule.price(self, row: Row) -> Int {
-  if @is_by_bytes { row.bytes } else { 1 }
-}
-
-fn model_waits(rule: Rule, queue: [(Int, Row)]) -> List<(Int, Int)> {
-  var waits = List<(Int, Int)>(), now = 0, tenths = 10 * rule.burst
-  for (line, row) in queue {
-    while now < row.time or tenths < 10 * rule.price(row) {
-      now += 1
-      tenths = min(tenths + rule.tenths_a_nanosecond, 10 * rule.burst)
-    }
-
-    tenths -= 10 * rule.price(row)
-    waits.push((line, now - row.time))
-  }
-
-  waits
-}
-
 test "a replay agrees with the model" (rules: List<Rule>, rows: List<Row>) {
-  var rules_text = "", rows_text = "", left = List<(Int, Row)>()
-  for i, rule in rules { rules_text.add(rule.text("c{i}")) }
-  for i, row in rows {
-    rows_text.add("{row.time},{row.opcode.name},{row.bytes}\n")
-    left.push((i + 2, row))
-  }
-
-  replay = replayed(rules_text, rows_text)
+  var left = List.filled_by(rows.size, at => (at + 2, rows[at]))
+  replay = replayed_texts(model.rules_text(rules), model.trace_text(rows))
   for i, rule in rules {
     taken = left.filter(((_, row)) => rule.accepts(row))
     left.retain(((_, row)) => not rule.accepts(row))
     affordable = taken.filter(((_, row)) => rule.price(row) <= rule.burst)
     too_large = taken.filter(((_, row)) => rule.price(row) > rule.burst)
-    expect replay.waits(i) == model_waits(rule, affordable)
+    expect replay.waits(i) == model.stepped_waits(rule, affordable)
     expect replay.meters[i].refused.map(charge => Int(charge.line)) == too_large.map(each => each.0)
 
     if taken.is_empty() {

@@ -1,0 +1,187 @@
+// Rules and rows for tests to draw, and what README.md says that they mean. This mustn't call the
+// program's code or the filter library, or one mistake could be in both.
+
+// ## Rows
+
+// There are few of these, so that a filter often names a value that a row has. As texts, 10 would
+// come before 9, and as floats, the last two would be equal.
+table Number | value: Int {
+  negative   | -1
+  zero       | 0
+  nine       | 9
+  ten        | 10
+  huge       | 1 << 53
+  above_huge | (1 << 53) + 1
+}
+
+table Word   | text: Str {
+  read       | "read"
+  upper_read | "READ"
+  readahead  | "readahead"
+  head       | "head"
+  digits     | "10"
+  with_comma | "a, b"
+}
+
+type Time = Int where 0 <= it <= 60
+type Bytes = Int where 0 <= it <= 14
+
+// A none is an empty cell.
+pub data Row {
+  time: Time,
+  opcode: Word?,
+  bytes: Bytes,
+  priority: Number?,
+  tenant: Word?,
+  sector: Number?,
+}
+
+type NumberColumn = time_ns | bytes | priority | sector
+type TextColumn = opcode | tenant
+
+fn Row.number(self, column: NumberColumn) -> Int? {
+  match column {
+    :time_ns => @time
+    :bytes => @bytes
+    :priority => @priority?.value
+    :sector => @sector?.value
+  }
+}
+
+fn Row.word(self, column: TextColumn) -> Word? {
+  match column {
+    :opcode => @opcode
+    :tenant => @tenant
+  }
+}
+
+fn number_cell(number: Number?) -> Text { number.map(each => " {each.value}") else " " }
+fn word_cell(word: Word?) -> Text { word.map(each => "\"{each.text}\"") else "" }
+
+// The first row is on line 2.
+pub fn trace_text(rows: [Row]) -> Text {
+  var text = "opcode,time_ns,priority,bytes,sector:int,tenant\n"
+  for row in rows {
+    text.add("{word_cell(row.opcode)},{row.time},{number_cell(row.priority)},{row.bytes},")
+    text.add("{number_cell(row.sector)},{word_cell(row.tenant)}\n")
+  }
+
+  text
+}
+
+// ## Filters
+
+table Order | symbol: Str {
+  equal     | "="
+  unequal   | "!="
+  less      | "<"
+  at_most   | "<="
+  greater   | ">"
+  at_least  | ">="
+}
+
+// An empty cell fails every comparison, and so it passes `!=`, which is `not =`.
+fn is_in_order<T: Ordered + Equal>(cell: T?, order: Order, value: T) -> Bool {
+  if cell is not some(filled) { return order is :unequal }
+  match order {
+    :equal => filled == value
+    :unequal => filled != value
+    :less => filled < value
+    :at_most => filled <= value
+    :greater => filled > value
+    :at_least => filled >= value
+  }
+}
+
+type Condition =
+  | anything
+  | number(NumberColumn, Order, Number)
+  | word(TextColumn, Order, Word)
+  | number_in(NumberColumn, Number, Number)
+  | word_in(TextColumn, Word, Word)
+  | no_number(NumberColumn)
+  | no_word(TextColumn)
+  | contains(TextColumn, Word)
+  | starts_with(TextColumn, Word)
+  | ends_with(TextColumn, Word)
+  | negated(Condition)
+  | both(Condition, Condition)
+  | either(Condition, Condition)
+
+fn Condition.text(self) -> Text {
+  match self {
+    :anything => "true"
+    :number(column, order, number) => "{column.name} {order.symbol} {number.value}"
+    :word(column, order, word) => "{column.name} {order.symbol} '{word.text}'"
+    :number_in(column, a, b) => "{column.name} in ({a.value}, {b.value})"
+    :word_in(column, a, b) => "{column.name} in ('{a.text}', \"{b.text}\")"
+    :no_number(column) => "{column.name} = null"
+    :no_word(column) => "{column.name} = null"
+    :contains(column, word) => "{column.name} contains '{word.text}'"
+    :starts_with(column, word) => "{column.name} starts_with '{word.text}'"
+    :ends_with(column, word) => "{column.name} like '%{word.text}'"
+    :negated(inner) => "not {inner.text()}"
+    :both(a, b) => "({a.text()} and {b.text()})"
+    :either(a, b) => "({a.text()} or {b.text()})"
+  }
+}
+
+fn Word.lower(self) -> Text { @text.lower_ascii() }
+
+fn Condition.accepts(self, row: Row) -> Bool {
+  match self {
+    :anything => true
+    :number(column, order, number) => is_in_order(row.number(column), order, number.value)
+    :word(column, order, word) => is_in_order(row.word(column)?.text, order, word.text)
+    :number_in(column, a, b) => row.number(column) is some(cell) and [a.value, b.value].has(cell)
+    :word_in(column, a, b) => row.word(column) is some(cell) and [a, b].has(cell)
+    :no_number(column) => row.number(column) is none
+    :no_word(column) => row.word(column) is none
+    :contains(column, word) => row.word(column)?.lower().contains(word.lower()) else false
+    :starts_with(column, word) => row.word(column)?.lower().starts_with(word.lower()) else false
+    :ends_with(column, word) => row.word(column)?.lower().ends_with(word.lower()) else false
+    :negated(inner) => not inner.accepts(row)
+    :both(a, b) => a.accepts(row) and b.accepts(row)
+    :either(a, b) => a.accepts(row) or b.accepts(row)
+  }
+}
+
+// ## Rules
+
+type Small = Int where 1 <= it <= 12
+pub data Rule { condition: Condition, tenths_a_nanosecond: Small, burst: Small, is_by_bytes: Bool }
+
+pub fn Rule.accepts(self, row: Row) -> Bool { @condition.accepts(row) }
+
+pub fn Rule.price(self, row: Row) -> Int {
+  if @is_by_bytes { row.bytes } else { 1 }
+}
+
+// The classes are called c0, c1 and so on.
+pub fn rules_text(rules: [Rule]) -> Text {
+  var text = ""
+  for i, rule in rules {
+    cost = if rule.is_by_bytes { "cost=bytes" } else { "" }
+    text.add("c{i} rate={rule.tenths_a_nanosecond}00000000 burst={rule.burst} {cost}")
+    text.add(" where {rule.condition.text()}\n")
+  }
+
+  text
+}
+
+// Steps through time a nanosecond at a time, and counts tenths of a token. Returns the line and
+// the wait of each submission in the queue.
+pub fn stepped_waits(rule: Rule, queue: [(Int, Row)]) -> List<(Int, Int)> {
+  var waits = List<(Int, Int)>(), now = 0, tenths = 10 * rule.burst
+  for (line, row) in queue {
+    while now < row.time or tenths < 10 * rule.price(row) {
+      now += 1
+      tenths = min(tenths + rule.tenths_a_nanosecond, 10 * rule.burst)
+    }
+
+    tenths -= 10 * rule.price(row)
+    waits.push((line, now - row.time))
+  }
+
+  waits
+}
