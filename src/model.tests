@@ -23,14 +23,13 @@ table Word   | text: Str {
   with_comma | "a, b"
 }
 
-type Time = Int where 0 <= it <= 60
-type Bytes = Int where 0 <= it <= 14
+type Amount = Int where it >= 0
 
 // A none is an empty cell.
 pub data Row {
-  time: Time,
+  time: Amount,
   opcode: Word?,
-  bytes: Bytes,
+  bytes: Amount,
   priority: Number?,
   tenant: Word?,
   sector: Number?,
@@ -93,7 +92,7 @@ fn is_in_order<T: Ordered + Equal>(cell: T?, order: Order, value: T) -> Bool {
   }
 }
 
-type Condition =
+pub type Condition =
   | anything
   | number(NumberColumn, Order, Number)
   | word(TextColumn, Order, Word)
@@ -148,8 +147,8 @@ fn Condition.accepts(self, row: Row) -> Bool {
 
 // ## Rules
 
-type Small = Int where 1 <= it <= 12
-pub data Rule { condition: Condition, tenths_a_nanosecond: Small, burst: Small, is_by_bytes: Bool }
+type Positive = Int where it >= 1
+pub data Rule { condition: Condition, rate: Positive, burst: Positive, is_by_bytes: Bool }
 
 pub fn Rule.accepts(self, row: Row) -> Bool { @condition.accepts(row) }
 
@@ -162,21 +161,31 @@ pub fn rules_text(rules: [Rule]) -> Text {
   var text = ""
   for i, rule in rules {
     cost = if rule.is_by_bytes { "cost=bytes" } else { "" }
-    text.add("c{i} rate={rule.tenths_a_nanosecond}00000000 burst={rule.burst} {cost}")
+    text.add("c{i} rate={rule.rate} burst={rule.burst} {cost}")
     text.add(" where {rule.condition.text()}\n")
   }
 
   text
 }
 
-// Steps through time a nanosecond at a time, and counts tenths of a token. Returns the line and
-// the wait of each submission in the queue.
+// ## A model for small numbers, which steps through time a nanosecond at a time
+
+const tenth_a_nanosecond = 100_000_000
+
+pub fn Row.small(self) -> Row { Row { ..self, time: @time % 61, bytes: @bytes % 15 } }
+
+pub fn Rule.small(self) -> Rule {
+  Rule { ..self, rate: (1 + @rate % 12) * tenth_a_nanosecond, burst: 1 + @burst % 12 }
+}
+
+// Returns the line and the wait of each submission in the queue, which has to be small, as does the
+// rule. It counts tenths of a token.
 pub fn stepped_waits(rule: Rule, queue: [(Int, Row)]) -> List<(Int, Int)> {
   var waits = List<(Int, Int)>(), now = 0, tenths = 10 * rule.burst
   for (line, row) in queue {
     while now < row.time or tenths < 10 * rule.price(row) {
       now += 1
-      tenths = min(tenths + rule.tenths_a_nanosecond, 10 * rule.burst)
+      tenths = min(tenths + rule.rate / tenth_a_nanosecond, 10 * rule.burst)
     }
 
     tenths -= 10 * rule.price(row)
@@ -184,4 +193,60 @@ pub fn stepped_waits(rule: Rule, queue: [(Int, Row)]) -> List<(Int, Int)> {
   }
 
   waits
+}
+
+// ## A model for any numbers, which has no bucket
+
+// A submission with its line. Its time is when it left, or for one that wasn't admitted, none.
+pub data Entry { line: Int, row: Row, class: Size?, time: Int? }
+
+// The submission on this line would be admitted after the last nanosecond that an Int can count.
+pub data PastTheClock { line: Int }
+
+// What becomes of each row, in trace order.
+pub fn entries(rules: [Rule], rows: [Row]) -> List<Entry> {
+  var all = List<Entry>()
+  for at, row in rows {
+    var entry = Entry {
+      line: at + 2,
+      row,
+      class: rules.find_where(r => r.accepts(row)),
+      time: none,
+    }
+
+    if entry.class is some(i) and rules[i].price(row) <= rules[i].burst {
+      ahead = all.filter(other => other.class == i and other.time is not none)
+      entry.time = first_time_allowed(rules[i], ahead, row) else fail PastTheClock { line: at + 2 }
+    }
+
+    all.push(entry)
+  }
+
+  all
+}
+
+// Once a time is allowed, so is every later one, so this searches by halves.
+fn first_time_allowed(rule: Rule, ahead: [Entry], row: Row) -> Int? {
+  var low = 0, high = Int.max_value()
+  if not is_allowed(rule, ahead, row, high) { return none }
+  while low < high {
+    middle = low + (high - low) / 2
+    if is_allowed(rule, ahead, row, middle) { high = middle } else { low = middle + 1 }
+  }
+
+  low
+}
+
+// Whether leaving at `time` keeps rules 3, 4 and 5 of NOTES.md.
+fn is_allowed(rule: Rule, ahead: [Entry], row: Row, time: Int) -> Bool {
+  var tokens = i128(rule.price(row))
+  for entry in reverse ahead {
+    left = entry.time else panic("those ahead were admitted")
+    tokens += rule.price(entry.row)
+    if time < left or (tokens - rule.burst) * 1_000_000_000 > i128(rule.rate) * (time - left) {
+      return false
+    }
+  }
+
+  time >= row.time
 }

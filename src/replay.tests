@@ -48,7 +48,12 @@ test "a wait past the end of the clock names its line" {
   ) fails BadLine { line: 3, .. }
 }
 
-test "a replay agrees with the model" (rules: List<Rule>, rows: List<Row>) {
+test "a replay agrees with the model that steps through time" (
+  drawn_rules: List<Rule>,
+  drawn_rows: List<Row>,
+) {
+  rules = drawn_rules.map(rule => rule.small())
+  rows = drawn_rows.map(row => row.small())
   var left = List.filled_by(rows.size, at => (at + 2, rows[at]))
   replay = replayed_texts(model.rules_text(rules), model.trace_text(rows))
   for i, rule in rules {
@@ -70,4 +75,28 @@ test "a replay agrees with the model" (rules: List<Rule>, rows: List<Row>) {
   }
 
   expect replay.unmetered.map(each => Int(each.line)) == left.map(each => each.0)
+}
+
+fn expect_as_modeled(rules: [Rule], rows: [Row]) {
+  rules_text = model.rules_text(rules)
+  trace_text = model.trace_text(rows)
+  entries = model.entries(rules, rows) catch late {
+    expect replayed_texts(rules_text, trace_text) fails BadLine { line, .. } and line == late.line
+    return
+  }
+
+  replay = replayed_texts(rules_text, trace_text)
+  for i, meter in replay.meters {
+    expect meter.admitted.map(admission => (Int(admission.charge.line), Int(admission.time)))
+      == entries.filter(entry => entry.class == i).filter_map(entry => (entry.line, try entry.time))
+  }
+}
+
+test "a replay agrees with the model for any numbers" (rules: List<Rule>, rows: List<Row>) {
+  expect_as_modeled(rules, rows)
+}
+
+// Drawn filters share the rows out, so it takes one class to make a long queue.
+test "a long queue agrees with the model for any numbers" (rule: Rule, rows: List<Row>) {
+  expect_as_modeled([Rule { ..rule, condition: :anything }], rows)
 }
