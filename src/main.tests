@@ -1,6 +1,7 @@
 // These tests run the real main on a simulated machine.
 import tasks
 import server/scenarios { CommandResult, run_command, start_command, write_file }
+import ./model { Row, Rule }
 
 const example_rules: Str = embed "../example/rules.txt"
 const example_trace: Str = embed "../example/trace.csv"
@@ -139,5 +140,88 @@ test "damaged input doesn't hang or crash the program" (
   _ = tasks.isolated(limits: tasks.Limits { cpu: :total(1s), memory: 1 << 28 }, () => {
     finished = replay_texts(rules, rows) catch _ { return }
     report.write(finished, :full, _ => {})
+  })
+}
+
+// ## The printed report, on drawn input
+
+fn run_on(rules: [Rule], rows: [Row], options: Str = "") -> CommandResult {
+  write_file("rules", model.rules_text(rules))
+  run_command("{options} rules -", input: model.trace_text(rows))
+}
+
+fn expect_modeled_report(rules: [Rule], rows: [Row]) {
+  entries = model.entries(rules, rows) catch late {
+    expect run_on(rules, rows) == refusal(
+      1,
+      "line {late.line} of the trace: this submission would be admitted after 2^63 - 1 ns",
+    )
+    return
+  }
+
+  for is_summary in [false, true] {
+    result = run_on(rules, rows, if is_summary { "--summary" } else { "" })
+    expect result.exit_code == 0 and result.stderr == ""
+    expect result.stdout.lines().map(line => line.words().list().join(" "))
+      == model.report(rules, entries, is_summary)
+  }
+}
+
+test "the report and the summary are the model's, apart from padding" (
+  rules: List<Rule>,
+  rows: List<Row>,
+) with scenarios {
+  with_tool(() => {
+    expect_modeled_report(rules, rows)
+
+    // Small numbers make ties, and never run past the clock.
+    expect_modeled_report(rules.map(rule => rule.small()), rows.map(row => row.small()))
+  })
+}
+
+fn number(word: Str) -> Int {
+  word.trim_suffix(",").to_int() else panic("{word} isn't a number")
+}
+
+// Returns the words of each line under a heading, as far as the next blank line.
+fn section(printed: Str, heading: Str) -> List<List<Str>> {
+  lines = printed.lines()
+  at = lines.find_where(line => line.starts_with(heading)) else return []
+  below = lines[at + 1..]
+  below[..(below.find("") else below.size)].map(line => line.words().list())
+}
+
+// This checks what was printed against the trace and the rules of NOTES.md, and asks no model.
+test "the printed counts, waits and lines read back, and keep the rules" (
+  drawn_rules: List<Rule>,
+  drawn_rows: List<Row>,
+) with scenarios {
+  rules = drawn_rules.map(rule => rule.small())
+  rows = drawn_rows.map(row => row.small())
+  with_tool(() => {
+    printed = run_on(rules, rows).stdout
+    unmetered = section(printed, "Submissions that passed unmetered:")
+    expect printed.contains("unmetered: {unmetered.size}\n")
+
+    var reported = unmetered.map(words => number(words[1]))
+    for i, totals in section(printed, "class ")[..rules.size] {
+      // Each of these is a line, an arrival, an admission and a wait.
+      admitted = section(printed, "Admitted by c{i}:")
+        .filter(words => words[0] != "line")
+        .map(words => words.map(number))
+      refused = section(printed, "Refused by c{i},").map(words => number(words[1]))
+      expect number(totals[1]) == admitted.size and number(totals[2]) == refused.size
+      expect totals[3].to_int() == admitted.map(cells => cells[3]).max()
+      expect admitted.map(cells => cells[0]).is_sorted()
+      expect admitted.map(cells => cells[2]).is_sorted()
+      for cells in admitted {
+        expect cells[1] == rows[cells[0] - 2].time
+        expect cells[3] >= 0 and cells[2] == cells[1] + cells[3]
+      }
+
+      reported += admitted.map(cells => cells[0]) + refused
+    }
+
+    expect reported.sorted() == List.filled_by(rows.size, at => at + 2)
   })
 }

@@ -250,3 +250,82 @@ fn is_allowed(rule: Rule, ahead: [Entry], row: Row, time: Int) -> Bool {
 
   time >= row.time
 }
+
+// ## The report
+
+// The report's lines, with one space between words.
+pub fn report(rules: [Rule], all: [Entry], is_summary: Bool) -> List<Text> {
+  var totals: List<Text> = ["class admitted refused worst_wait_ns worst_line"]
+  var notes = List<Text>(), details = List<Text>(), unmatched = List<Text>()
+  for i, rule in rules {
+    admitted = all.filter(entry => entry.class == i and entry.time is not none)
+    refused = all.filter(entry => entry.class == i and entry.time is none)
+    worst = admitted.first_where(entry => admitted.all(other => other.wait() <= entry.wait()))
+    worst_cells = worst.map(entry => "{entry.wait()} {entry.line}") else "- -"
+    totals.push("c{i} {admitted.size} {refused.size} {worst_cells}")
+    notes += backward_note(i, admitted)
+    details += class_details(i, rule, admitted, refused)
+    if not all.any(entry => entry.class == i) {
+      unmatched.push("c{i} (rules line {i + 1}): {why_unmatched(rule, all)}")
+    }
+  }
+
+  unmetered = all.filter(entry => entry.class is none)
+  var lines = totals + notes
+  if not is_summary { lines += details }
+  lines += ["", "Submissions that passed unmetered: {unmetered.size}"]
+  if not is_summary {
+    lines += unmetered.map(entry => entry.listed(entry.row.fields()))
+  }
+
+  lines + ["", "Rules that never matched: {unmatched.size}"] + unmatched
+}
+
+fn Entry.wait(self) -> Int { (@time else panic("it was admitted")) - @row.time }
+
+fn Entry.listed(self, fields: Str) -> Text { "line {@line}, at {@row.time} ns: {fields}" }
+
+fn Row.fields(self) -> Text {
+  var text = ""
+  if @opcode is some(word) { text.add("opcode=\"{word.text}\" ") }
+  if @priority is some(number) { text.add("priority={number.value} ") }
+  text.add("bytes={@bytes}")
+  if @sector is some(number) { text.add(" sector={number.value}") }
+  if @tenant is some(word) { text.add(" tenant=\"{word.text}\"") }
+  text
+}
+
+fn backward_note(class: Int, admitted: [Entry]) -> List<Text> {
+  early = admitted.first_where(entry => {
+    admitted.any(other => other.line < entry.line and other.row.time > entry.row.time)
+  }) else return []
+
+  [
+    "Note: time goes backward in c{class}, first on trace line {early.line}."
+      + " Its submissions still leave in trace order.",
+  ]
+}
+
+fn class_details(class: Int, rule: Rule, admitted: [Entry], refused: [Entry]) -> List<Text> {
+  var lines = List<Text>()
+  if not admitted.is_empty() {
+    lines += ["", "Admitted by c{class}:", "line arrival_ns admitted_ns wait_ns"]
+    for entry in admitted {
+      lines.push("{entry.line} {entry.row.time} {entry.row.time + entry.wait()} {entry.wait()}")
+    }
+  }
+
+  if not refused.is_empty() {
+    lines += ["", "Refused by c{class}, as larger than its burst of {rule.burst}:"]
+    lines += refused.map(entry => entry.listed("bytes={entry.row.bytes}"))
+  }
+
+  lines
+}
+
+fn why_unmatched(rule: Rule, all: [Entry]) -> Text {
+  lost =
+    all.first_where(entry => rule.accepts(entry.row)) else return "no submission passes its filter"
+  taker = lost.class else panic("it passes a filter")
+  "shadowed, as when c{taker} took trace line {lost.line}"
+}
