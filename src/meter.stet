@@ -30,6 +30,29 @@ pub type Meter {
     spent(@admitted[i..]) + @bucket.level
       <= allowance(@bucket.limit, @bucket.last_debit - @admitted[i].time)
   }
+  // No submission could have left a nanosecond sooner without breaking one of those rules.
+  claim every last in 0..@admitted.size { is_earliest(@bucket.limit, @admitted[..last + 1]) }
+  // That stays true because the bucket starts full, and then holds all that some stretch allows.
+  claim if @admitted.last() is some(latest) {
+    @bucket.last_debit == latest.time and any i in 0..@admitted.size {
+      spent(@admitted[i..]) + @bucket.level
+        == allowance(@bucket.limit, @bucket.last_debit - @admitted[i].time)
+    }
+  } else {
+    @bucket.level == allowance(@bucket.limit, 0) and @bucket.last_debit == 0
+  }
+
+// Whether the last of these left as it arrived, or with the one ahead of it, or else as soon as the
+// stretch since some earlier admission allowed.
+spec fn is_earliest(limit: Limit, admissions: [Admission]) -> Bool {
+  latest = admissions.last() else return true
+  ahead = admissions.size - 1
+  latest.time == latest.charge.arrival
+    or (ahead > 0 and latest.time == admissions[ahead - 1].time)
+    or any first in 0..ahead {
+      spent(admissions[first..]) > allowance(limit, latest.time - 1 - admissions[first].time)
+    }
+}
 
 // These two are in billionths of a token.
 spec fn spent(admissions: [Admission]) -> Int {
@@ -51,6 +74,7 @@ pub fn Meter.new(limit: Limit) -> Meter {
 pub fn Meter.offer(edit self, charge: Charge) {
   claim @bucket.limit == old @bucket.limit
   claim if succeeds { is_offered(old self, charge, self) }
+  claim if fails { self == old self }
   claim if fails {
     not (old @bucket).can_pay(charge.cost, charge.arrival, Int.max_value())
   }
