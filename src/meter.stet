@@ -111,6 +111,14 @@ pub fn Meter.is_unused(self) -> Bool { @admitted.is_empty() and @refused.is_empt
 
 // The first admitted submission that arrived before the one ahead of it, if there is one.
 pub fn Meter.first_out_of_order(self) -> Charge? {
+  spec arrivals = @admitted.map(admission => admission.charge.arrival)
+  claim (result is none) == arrivals.is_sorted()
+  claim if result is some(charge) {
+    any i in 1..@admitted.size {
+      charge == @admitted[i].charge and arrivals[..i].is_sorted() and arrivals[i] < arrivals[i - 1]
+    }
+  }
+
   for i in 1..@admitted.size {
     if @admitted[i].charge.arrival < @admitted[i - 1].charge.arrival { return @admitted[i].charge }
   }
@@ -125,6 +133,10 @@ pub fn Meter.worst(self) -> Admission? {
     @admitted.has(worst) and every other in @admitted {
       other.time - other.charge.arrival <= worst.time - worst.charge.arrival
     }
+  }
+
+  claim if result is some(worst) {
+    @admitted.first_where(other => other.wait() == worst.wait()) == worst
   }
 
   @admitted.max_by(admission => admission.wait())
