@@ -16,9 +16,19 @@ pub spec fn is_first_match(classes: [Class], submission: Submission, chosen: Siz
   }
 }
 
+pub spec fn is_match(class: Class, submission: Submission) -> Bool {
+  class.filter.matches(submission.fields) == some(true)
+}
+
+// The position of the submission's class, or none if it has none.
+pub spec fn class_of(classes: [Class], submission: Submission) -> Int? {
+  classes.find_where(class => is_match(class, submission))
+}
+
 // The classes must have passed `check` for this submission's trace.
 pub fn first_match(classes: [Class], submission: Submission) -> Size? {
   claim is_first_match(classes, submission, result)
+  claim result == class_of(classes, submission)
 
   for position, class in classes {
     if passes(class, submission) { return position }

@@ -74,7 +74,7 @@ pub fn Meter.new(limit: Limit) -> Meter {
 pub fn Meter.offer(edit self, charge: Charge) {
   claim @bucket.limit == old @bucket.limit
   claim if succeeds { is_offered(old self, charge, self) }
-  claim if fails { self == old self }
+  claim if fails { self == old self and charge.cost <= @bucket.limit.burst }
   claim if fails {
     not (old @bucket).can_pay(charge.cost, charge.arrival, Int.max_value())
   }

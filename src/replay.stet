@@ -1,7 +1,7 @@
 // Plays a trace against the classes, one submission at a time.
-import ./bucket { Nanoseconds, Tokens }
+import ./bucket { Nanoseconds, Tokens, parts_per_token }
 import ./classes { Class }
-import ./classify { first_match, is_first_match, passes }
+import ./classify { class_of, first_match, is_first_match, passes }
 import ./input { BadLine }
 import ./meter { Charge, Meter, is_offered }
 import ./submissions { Submission, Trace }
@@ -19,9 +19,36 @@ pub type Replay {
   pub readonly meters: List<Meter>,
   pub readonly unmetered: List<Unmetered> = [],
   pub readonly shadows: Map<Size, Shadow> = Map(),
+  pub readonly submitted: ProofOnly<List<Submission>> = proof_only([]),
 }
   claim @meters.size == @classes.size
   claim every i in 0..@classes.size { @meters[i].bucket.limit == @classes[i].limit }
+  // A class has admitted just those of its submissions that its burst can pay for, in their order.
+  claim every i in 0..@classes.size {
+    @meters[i].admitted.map(admission => admission.charge)
+      == charges(@classes, i, @submitted).filter(charge => charge.cost <= @classes[i].limit.burst)
+  }
+  // It has refused the others.
+  claim every i in 0..@classes.size {
+    @meters[i].refused
+      == charges(@classes, i, @submitted).filter(charge => charge.cost > @classes[i].limit.burst)
+  }
+  // The submissions that have no class passed unmetered.
+  claim @unmetered.map(each => (each.line, each.arrival))
+    == @submitted
+      .filter(submission => class_of(@classes, submission) is none)
+      .map(submission => (submission.line, submission.arrival))
+
+// What the class at `position` should be charged for these submissions.
+spec fn charges(classes: [Class], position: Int, submissions: [Submission]) -> [Charge] {
+  submissions
+    .filter(submission => class_of(classes, submission) == position)
+    .map(submission => Charge {
+      line: submission.line,
+      arrival: submission.arrival,
+      cost: if classes.get(position)?.cost == some(:bytes) { submission.bytes } else { 1 },
+    })
+}
 
 // The classes must have passed `classify.check` for this trace.
 pub fn run(take classes: List<Class>, edit recorded: Trace) -> Replay {
@@ -31,6 +58,16 @@ pub fn run(take classes: List<Class>, edit recorded: Trace) -> Replay {
 }
 
 fn Replay.new(take classes: List<Class>) -> Replay {
+  claim identical(result.classes, classes) and result.submitted.is_empty()
+
+  // A replay starts with full buckets and empty lists.
+  claim result.unmetered.is_empty() and result.shadows.is_empty()
+  claim every meter in result.meters {
+    meter.bucket.level == meter.bucket.limit.burst * parts_per_token
+      and meter.admitted.is_empty()
+      and meter.refused.is_empty()
+  }
+
   meters = classes.map(class => Meter.new(class.limit))
   Replay { classes, meters }
 }
@@ -39,6 +76,7 @@ fn Replay.submit(edit self, submission: Submission) {
   spec chosen = first_match(old @classes, submission)
 
   claim identical(@classes, old @classes)
+  claim if succeeds { identical(@submitted, old @submitted + [submission]) }
   claim is_first_match(old @classes, submission, chosen)
 
   // No other class is charged anything.
@@ -71,6 +109,7 @@ fn Replay.submit(edit self, submission: Submission) {
   arrival = submission.arrival
   position = first_match(@classes, submission) else {
     @unmetered.push(Unmetered { line, arrival, description: submission.describe() })
+    @submitted = proof_only(@submitted + [submission])
     return
   }
 
@@ -86,6 +125,8 @@ fn Replay.submit(edit self, submission: Submission) {
   @meters[position].offer(Charge { line, arrival, cost }) catch _ {
     fail BadLine { line, message: "this submission would be admitted after 2^63 - 1 ns" }
   }
+
+  @submitted = proof_only(@submitted + [submission])
 }
 
 fn cost_of(submission: Submission, class: Class) -> Tokens {
