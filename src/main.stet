@@ -9,7 +9,7 @@ import ./classify
 import ./input { BadLine }
 import ./replay { Replay }
 import ./report
-import ./submissions { Trace }
+import ./submissions { Trace, rows_of }
 
 // Replays a trace of I/O submissions against class rules, and reports how long each one waits.
 data Options {
@@ -25,6 +25,15 @@ Options is cli.Cli {
 type Failure = bad_rules(BadLine) | bad_trace(BadLine) | read_failed(Text) | write_failed(Text)
 
 fn replay_texts(rules_text: Str, trace_text: Str) -> Replay {
+  // Every row of the trace is replayed, against the classes that the rules were read as.
+  claim if succeeds {
+    result.is_replay_of(
+      classes.parse(rules_text),
+      Trace.open(trace_text).columns,
+      rows_of(trace_text),
+    )
+  }
+
   all = classes.parse(rules_text) catch e { fail Failure.bad_rules(e) }
   var recorded = Trace.open(trace_text) catch e { fail Failure.bad_trace(e) }
   classify.check(all, recorded.columns) catch e { fail Failure.bad_rules(e) }

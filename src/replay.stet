@@ -4,7 +4,7 @@ import ./classes { Class }
 import ./classify { class_of, first_match, is_first_match, passes }
 import ./input { BadLine }
 import ./meter { Charge, Meter, is_offered }
-import ./submissions { Submission, Trace }
+import ./submissions { Columns, Submission, Trace }
 
 // A submission that matched no class. Its fields are kept as text, which takes far less memory.
 pub data Unmetered { line: Size, arrival: Nanoseconds, description: Text }
@@ -50,10 +50,36 @@ spec fn charges(classes: [Class], position: Int, submissions: [Submission]) -> [
     })
 }
 
+// Whether this replay has these classes, and was given each of these rows once, in order.
+pub spec fn Replay.is_replay_of(
+  self,
+  classes: [Class],
+  columns: Columns,
+  rows: [List<List<u8>>],
+) -> Bool {
+  identical(@classes, classes)
+    and @submitted.size == rows.size
+    and every at, row in rows { @submitted[at].is_row(columns, row) }
+}
+
 // The classes must have passed `classify.check` for this trace.
 pub fn run(take classes: List<Class>, edit recorded: Trace) -> Replay {
+  spec rows = (old recorded).rows_left()
+  claim if succeeds { result.is_replay_of(old classes, old recorded.columns, rows) }
+
+  // It only fails for a mistake in a row, or because the clock would run out.
+  claim if fails { Trace.next failed _ or Replay.submit failed _ }
+
   var replay = Replay.new(classes)
-  while recorded.next() is some(submission) { replay.submit(submission) }
+  while recorded.next() is some(submission) {
+    invariant identical(recorded.columns, old recorded.columns)
+    invariant replay.submitted.size <= rows.size
+    invariant recorded.rows_left() == rows[replay.submitted.size..]
+    invariant replay.is_replay_of(old classes, recorded.columns, rows[..replay.submitted.size])
+
+    replay.submit(submission)
+  }
+
   replay
 }
 

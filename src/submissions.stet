@@ -32,9 +32,42 @@ pub fn Submission.describe(self) -> Text {
 }
 
 pub type Trace { reader: csv.Reader, pub readonly columns: Columns }
+  claim @reader.separator_byte() == ',' and not @reader.is_exact()
+
+// The cells of each row of a trace's text, after its header.
+pub spec fn rows_of(text: [u8]) -> [List<List<u8>>] {
+  table = csv.table_of(csv.without_bom(text, true), ',')
+  table[min(1, table.size)..]
+}
+
+// The cells of each row that hasn't been read yet.
+pub spec fn Trace.rows_left(self) -> [List<List<u8>>] { csv.table_of(@reader.remaining(), ',') }
+
+// Whether the submission has this row's cells as its fields, and those give its time and its size.
+pub spec fn Submission.is_row(self, columns: Columns, row: [List<u8>]) -> Bool {
+  columns.size <= row.size
+    and @fields.get(time_column) is some(:int(arrival))
+    and arrival == @arrival
+    and @fields.get(bytes_column) is some(:int(bytes))
+    and bytes == @bytes
+    and every i, column in columns.entry_list() {
+      @fields.get(column.key) is some(value) and is_cell(value, column.value, row[i].trim())
+    }
+}
+
+spec fn is_cell(value: filters.Value, kind: Kind, cell: [u8]) -> Bool {
+  if cell.is_empty() { return value is :null }
+  match kind {
+    :number => value is :int(number) and parsed_int(cell) == number
+    :text => value is :text(text) and text == cell
+  }
+}
 
 pub fn Trace.open(text: Str) -> Trace {
+  claim if succeeds { result.rows_left() == rows_of(text) }
+
   reader = csv.named_reader(text, ',') catch e { fail bad_csv(e) }
+  proof csv.table_splits_at_first_record(reader.names, csv.without_bom(text, true), ',')
   var columns = Columns()
   for heading in reader.names {
     (name, kind) = parse_heading(heading.trim())
@@ -61,12 +94,26 @@ fn parse_heading(heading: Str) -> (Str, Kind) {
 
 // Returns none at the end of the trace.
 pub fn Trace.next(edit self) -> Submission? {
+  claim identical(@columns, old @columns)
+  claim if succeeds { (result is none) == (old self).rows_left().is_empty() }
+  claim if succeeds and result is some(submission) {
+    submission.is_row(@columns, (old self).rows_left()[0])
+      and @rows_left() == (old self).rows_left()[1..]
+      and submission.line == @reader.line
+  }
+
   has_row = @reader.next() catch e { fail bad_csv(e) }
   if not has_row { return none }
 
   line = @reader.line
   var fields = filters.Record(), position = 0
   for name, kind in @columns {
+    invariant position + _rest.size() == @columns.size
+    invariant every i, column in @columns.entry_list()[..position] {
+      fields.get(column.key) is some(value)
+        and is_cell(value, column.value, @reader.row[i].bytes.trim())
+    }
+
     cell = @reader.row[position].trim()
     position += 1
     fields[name] = parse_cell(cell, kind)

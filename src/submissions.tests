@@ -49,3 +49,19 @@ test "a bad row is refused, with its line" {
   expect mistake(header + "1,2,3").starts_with("3: ")
   expect mistake(header + "\"1,2") == "3: a quote isn't closed"
 }
+
+type Few = Int where 0 <= it <= 3
+data Layout { blank_lines_above: Few, breaks_in_cell: Few, ends_with_crlf: Bool }
+
+// The report names a submission by its line, and no claim says how the CSV library counts those.
+test "each row gets the line on which it starts" (above_header: Few, layouts: List<Layout>) {
+  var text = "\n".repeat(above_header) + "time_ns,bytes,tenant\n", lines = List<Int>()
+  for layout in layouts {
+    ending = if layout.ends_with_crlf { "\r\n" } else { "\n" }
+    text.add(ending.repeat(layout.blank_lines_above))
+    lines.push(text.count("\n") + 1)
+    text.add("0,0,\"{ending.repeat(layout.breaks_in_cell)}\"{ending}")
+  }
+
+  expect read_all(text).map(submission => Int(submission.line)) == lines
+}
