@@ -107,6 +107,13 @@ pub spec fn is_offered(before: Meter, charge: Charge, after: Meter) -> Bool {
     }
 }
 
+// Whether it has admitted those of the charges that its burst can pay for, and refused the others.
+pub spec fn Meter.was_offered(self, charges: [Charge]) -> Bool {
+  @admitted.map(admission => admission.charge)
+      == charges.filter(charge => charge.cost <= @bucket.limit.burst)
+    and @refused == charges.filter(charge => charge.cost > @bucket.limit.burst)
+}
+
 pub fn Meter.is_unused(self) -> Bool { @admitted.is_empty() and @refused.is_empty() }
 
 // The first admitted submission that arrived before the one ahead of it, if there is one.

@@ -1,4 +1,6 @@
 // Plays a trace against the classes, one submission at a time.
+part proofs/replay
+
 import ./bucket { Nanoseconds, Tokens, parts_per_token }
 import ./classes { Class }
 import ./classify { class_of, first_match, is_first_match, passes }
@@ -23,31 +25,35 @@ pub type Replay {
 }
   claim @meters.size == @classes.size
   claim every i in 0..@classes.size { @meters[i].bucket.limit == @classes[i].limit }
-  // A class has admitted just those of its submissions that its burst can pay for, in their order.
-  claim every i in 0..@classes.size {
-    @meters[i].admitted.map(admission => admission.charge)
-      == charges(@classes, i, @submitted).filter(charge => charge.cost <= @classes[i].limit.burst)
-  }
-  // It has refused the others.
-  claim every i in 0..@classes.size {
-    @meters[i].refused
-      == charges(@classes, i, @submitted).filter(charge => charge.cost > @classes[i].limit.burst)
-  }
+  // Each class was charged for just those submissions whose first match it is, in their order.
+  claim every i in 0..@classes.size { @meters[i].was_offered(charges(@classes, i, @submitted)) }
   // The submissions that have no class passed unmetered.
   claim @unmetered.map(each => (each.line, each.arrival))
     == @submitted
       .filter(submission => class_of(@classes, submission) is none)
       .map(submission => (submission.line, submission.arrival))
+  // However they're classified, no submission is lost or listed twice.
+  claim every line: Size {
+    @meters.sum(meter => times_listed(meter, line)) + @unmetered.count(each => each.line == line)
+      == @submitted.count(submission => submission.line == line)
+  }
+
+spec fn times_listed(meter: Meter, line: Int) -> Int {
+  meter.admitted.count(admission => admission.charge.line == line)
+    + meter.refused.count(charge => charge.line == line)
+}
 
 // What the class at `position` should be charged for these submissions.
 spec fn charges(classes: [Class], position: Int, submissions: [Submission]) -> [Charge] {
+  opaque
   submissions
     .filter(submission => class_of(classes, submission) == position)
-    .map(submission => Charge {
-      line: submission.line,
-      arrival: submission.arrival,
-      cost: if classes.get(position)?.cost == some(:bytes) { submission.bytes } else { 1 },
-    })
+    .map(submission => charge_for(classes, position, submission))
+}
+
+spec fn charge_for(classes: [Class], position: Int, submission: Submission) -> Charge {
+  cost = if classes.get(position)?.cost == some(:bytes) { submission.bytes } else { 1 }
+  Charge { line: submission.line, arrival: submission.arrival, cost }
 }
 
 // Whether this replay has these classes, and was given each of these rows once, in order.
@@ -60,6 +66,23 @@ pub spec fn Replay.is_replay_of(
   identical(@classes, classes)
     and @submitted.size == rows.size
     and every at, row in rows { @submitted[at].is_row(columns, row) }
+}
+
+// No submission leaves after one of its class that's further down the trace.
+pub proof fn nobody_is_overtaken(replay: Replay, class: Size) {
+  require class < replay.meters.size
+  require is_in_order(replay.submitted, submission => submission.line)
+
+  claim every a in replay.meters[class].admitted, b in replay.meters[class].admitted {
+    if a.charge.line < b.charge.line { a.time <= b.time }
+  }
+
+  admissions_keep_order(replay.meters[class], replay.classes, class, replay.submitted)
+  times_keep_order(replay.meters[class])
+}
+
+spec fn is_in_order<T: Exact>(items: [T], key: fn(T) -> Int) -> Bool {
+  every later in 0..items.size, earlier in 0..later { key(items[earlier]) <= key(items[later]) }
 }
 
 // The classes must have passed `classify.check` for this trace.
@@ -131,6 +154,7 @@ fn Replay.submit(edit self, submission: Submission) {
         == (old @unmetered).map(each => each.line) + [submission.line]
   }
 
+  proof charges_grow(@classes, @submitted, submission)
   line = submission.line
   arrival = submission.arrival
   position = first_match(@classes, submission) else {

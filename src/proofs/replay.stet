@@ -1,0 +1,37 @@
+// Lemmas for the claims in replay.stet.
+part of replay
+
+// One more submission is one more charge to its class, and none to any other.
+proof fn charges_grow(classes: [Class], done: [Submission], next: Submission) {
+  claim every i in 0..classes.size {
+    if class_of(classes, next) == i {
+      charges(classes, i, done + [next])
+        == charges(classes, i, done) + [charge_for(classes, i, next)]
+    } else {
+      charges(classes, i, done + [next]) == charges(classes, i, done)
+    }
+  }
+}
+
+proof fn filter_keeps_order<T: Exact>(items: [T], key: fn(T) -> Int, is_kept: fn(T) -> Bool) {
+  require is_in_order(items, key)
+
+  claim is_in_order(items.filter(is_kept), key)
+
+  if items.size > 0 { filter_keeps_order(items[..items.size - 1], key, is_kept) }
+}
+
+proof fn admissions_keep_order(meter: Meter, classes: [Class], class: Int, all: [Submission]) {
+  require meter.was_offered(charges(classes, class, all))
+  require is_in_order(all, submission => submission.line)
+
+  claim is_in_order(meter.admitted, admission => admission.charge.line)
+
+  offered = charges(classes, class, all)
+  filter_keeps_order(all, each => each.line, each => class_of(classes, each) == class)
+  filter_keeps_order(offered, each => each.line, each => each.cost <= meter.bucket.limit.burst)
+}
+
+proof fn times_keep_order(meter: Meter) {
+  claim is_in_order(meter.admitted, admission => admission.time)
+}
