@@ -3,7 +3,7 @@ part proofs/replay
 
 import ./bucket { Nanoseconds, Tokens, parts_per_token }
 import ./classes { Class }
-import ./classify { class_of, first_match, is_first_match, passes }
+import ./classify { class_of, first_match, is_first_match, is_match, passes }
 import ./input { BadLine }
 import ./meter { Charge, Meter, is_offered }
 import ./submissions { Columns, Submission, Trace }
@@ -14,13 +14,16 @@ pub data Unmetered { line: Size, arrival: Nanoseconds, description: Text }
 // A submission that passed one class's filter, but went to the earlier class at `taken_by`.
 pub data Shadow { line: Size, taken_by: Size }
 
+// A rule that was no submission's first match. It has a shadow if any passed its filter.
+pub data Unmatched { position: Size, shadow: Shadow? }
+
 // A class's meter is at its own position, which is also its key in `shadows`. That has the first
 // submission that a class lost to an earlier one before it had any of its own.
 pub type Replay {
   pub readonly classes: List<Class>,
   pub readonly meters: List<Meter>,
   pub readonly unmetered: List<Unmetered> = [],
-  pub readonly shadows: Map<Size, Shadow> = Map(),
+  shadows: Map<Size, Shadow> = Map(),
   pub readonly submitted: ProofOnly<List<Submission>> = proof_only([]),
 }
   claim @meters.size == @classes.size
@@ -36,6 +39,10 @@ pub type Replay {
   claim every line: Size {
     @meters.sum(meter => times_listed(meter, line)) + @unmetered.count(each => each.line == line)
       == @submitted.count(submission => submission.line == line)
+  }
+  // A class that has had no submission knows of the first that it lost.
+  claim every i in 0..@classes.size {
+    if @meters[i].is_unused() { is_first_loss(@classes, i, @submitted, @shadows.get(i)) }
   }
 
 spec fn times_listed(meter: Meter, line: Int) -> Int {
@@ -54,6 +61,28 @@ spec fn charges(classes: [Class], position: Int, submissions: [Submission]) -> [
 spec fn charge_for(classes: [Class], position: Int, submission: Submission) -> Charge {
   cost = if classes.get(position)?.cost == some(:bytes) { submission.bytes } else { 1 }
   Charge { line: submission.line, arrival: submission.arrival, cost }
+}
+
+// Whether the class at `position` is the first match of any of these submissions.
+spec fn is_matched(classes: [Class], position: Int, submissions: [Submission]) -> Bool {
+  submissions.any(submission => class_of(classes, submission) == position)
+}
+
+// Whether `shadow` names the first submission that passes the filter at `position`, and the earlier
+// class that took it. If `shadow` is none, whether no submission passes that filter.
+spec fn is_first_loss(
+  classes: [Class],
+  position: Int,
+  submissions: [Submission],
+  shadow: Shadow?,
+) -> Bool {
+  opaque
+  class = classes.get(position) else return false
+  lost = submissions.first_where(each => is_match(class, each)) else return shadow is none
+  shadow is some(named)
+    and named.line == lost.line
+    and class_of(classes, lost) == named.taken_by
+    and named.taken_by < position
 }
 
 // Whether this replay has these classes, and was given each of these rows once, in order.
@@ -155,6 +184,7 @@ fn Replay.submit(edit self, submission: Submission) {
   }
 
   proof charges_grow(@classes, @submitted, submission)
+  proof losses_grow(@classes, @submitted, submission, @shadows)
   line = submission.line
   arrival = submission.arrival
   position = first_match(@classes, submission) else {
@@ -163,17 +193,24 @@ fn Replay.submit(edit self, submission: Submission) {
     return
   }
 
+  cost = cost_of(submission, @classes[position])
+  @meters[position].offer(Charge { line, arrival, cost }) catch _ {
+    fail BadLine { line, message: "this submission would be admitted after 2^63 - 1 ns" }
+  }
+
   for later in position + 1..@classes.size {
+    invariant every i in 0..@classes.size {
+      if @meters[i].is_unused() {
+        seen = if i < later { @submitted + [submission] } else { @submitted + [] }
+        is_first_loss(@classes, i, seen, @shadows.get(i))
+      }
+    }
+
     if @meters[later].is_unused()
         and not @shadows.has(later)
         and passes(@classes[later], submission) {
       @shadows[later] = Shadow { line, taken_by: position }
     }
-  }
-
-  cost = cost_of(submission, @classes[position])
-  @meters[position].offer(Charge { line, arrival, cost }) catch _ {
-    fail BadLine { line, message: "this submission would be admitted after 2^63 - 1 ns" }
   }
 
   @submitted = proof_only(@submitted + [submission])
@@ -184,4 +221,27 @@ fn cost_of(submission: Submission, class: Class) -> Tokens {
     :ops => 1
     :bytes => submission.bytes
   }
+}
+
+// In rule order.
+pub fn Replay.never_matched(self) -> List<Unmatched> {
+  // It lists just those rules that were no submission's first match, each once.
+  claim result.map(rule => Int(rule.position))
+    == range_list(0, @classes.size).filter(i => not is_matched(@classes, i, @submitted))
+  claim every rule in result {
+    is_first_loss(@classes, rule.position, @submitted, rule.shadow)
+  }
+
+  proof unused_means_unmatched(self)
+  var rules = List<Unmatched>()
+  for position, meter in @meters {
+    invariant rules.map(rule => Int(rule.position))
+      == range_list(0, position).filter(i => not is_matched(@classes, i, @submitted))
+
+    if meter.is_unused() {
+      rules.push(Unmatched { position, shadow: @shadows.get(position) })
+    }
+  }
+
+  rules
 }

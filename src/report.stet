@@ -3,7 +3,7 @@ import printf
 import unicode
 import ./classes { Class }
 import ./meter { Admission, Meter }
-import ./replay { Replay }
+import ./replay { Replay, Unmatched }
 
 // A summary leaves out the lines about single submissions.
 pub type Detail = summary | full
@@ -31,10 +31,10 @@ pub fn write<E>(replay: Replay, detail: Detail, print: fn(Str) fails E) {
     }
   }
 
-  unmatched = never_matched(replay)
+  unmatched = replay.never_matched()
   print("")
   print("Rules that never matched: {unmatched.size}")
-  for line in unmatched { print("  {line}") }
+  for rule in unmatched { print("  {describe_unmatched(rule, replay.classes)}") }
 }
 
 fn class_table(replay: Replay) -> Text {
@@ -96,21 +96,15 @@ fn padded_row(cells: [Text], widths: [Int]) -> Text {
   row
 }
 
-fn never_matched(replay: Replay) -> List<Text> {
-  var lines = List<Text>()
-  for i, class in replay.classes {
-    if not replay.meters[i].is_unused() { continue }
-
-    reason = if replay.shadows.get(i) is some(shadow) {
-      "shadowed, as when {replay.classes[shadow.taken_by].name} took trace line {shadow.line}"
-    } else {
-      "no submission passes its filter"
-    }
-
-    lines.push(safe("{class.name} (rules line {class.line}): {reason}"))
+fn describe_unmatched(rule: Unmatched, classes: [Class]) -> Text {
+  reason = if rule.shadow is some(shadow) {
+    "shadowed, as when {classes[shadow.taken_by].name} took trace line {shadow.line}"
+  } else {
+    "no submission passes its filter"
   }
 
-  lines
+  class = classes[rule.position]
+  safe("{class.name} (rules line {class.line}): {reason}")
 }
 
 // Text from either file mustn't be able to add a line to the report, or control the terminal.

@@ -13,6 +13,30 @@ proof fn charges_grow(classes: [Class], done: [Submission], next: Submission) {
   }
 }
 
+// A class's first loss stays its first. If it has had none, the next submission may be it.
+proof fn losses_grow(
+  classes: [Class],
+  done: [Submission],
+  next: Submission,
+  shadows: Map<Size, Shadow>,
+) {
+  claim every i in 0..classes.size {
+    if is_first_loss(classes, i, done, shadows.get(i)) {
+      if shadows.has(i) or not is_match(classes[i], next) {
+        is_first_loss(classes, i, done + [next], shadows.get(i))
+      } else if class_of(classes, next) is some(taken_by) and taken_by < i {
+        is_first_loss(classes, i, done + [next], Shadow { line: next.line, taken_by })
+      }
+    }
+  }
+}
+
+proof fn unused_means_unmatched(replay: Replay) {
+  claim every i in 0..replay.classes.size {
+    replay.meters[i].is_unused() == not is_matched(replay.classes, i, replay.submitted)
+  }
+}
+
 proof fn filter_keeps_order<T: Exact>(items: [T], key: fn(T) -> Int, is_kept: fn(T) -> Bool) {
   require is_in_order(items, key)
 
