@@ -49,6 +49,11 @@ fn read_text(path: Path?) -> Text {
 }
 
 fn run(options: Options) {
+  // A report is only ever of a whole replay, so a mistake in either file prints none.
+  claim before report.write(reported, _, _) {
+    last replay_texts returned whole and identical(whole, reported)
+  }
+
   finished = replay_texts(read_text(options.rules.path()), read_text(options.trace.path()))
   detail: report.Detail = if options.summary { :summary } else { :full }
   io.with_stdout(add => report.write(finished, detail, line => add("{line}\n"))) catch e {
