@@ -124,9 +124,9 @@ pub fn run(take classes: List<Class>, edit recorded: Trace) -> Replay {
 
   var replay = Replay.new(classes)
   while recorded.next() is some(submission) {
-    invariant identical(recorded.columns, old recorded.columns)
-    invariant replay.submitted.size <= rows.size
     invariant recorded.rows_left() == rows[replay.submitted.size..]
+
+    // The rows above those have all been submitted.
     invariant replay.is_replay_of(old classes, recorded.columns, rows[..replay.submitted.size])
 
     replay.submit(submission)
@@ -184,7 +184,7 @@ fn Replay.submit(edit self, submission: Submission) {
   }
 
   proof charges_grow(@classes, @submitted, submission)
-  proof losses_grow(@classes, @submitted, submission, @shadows)
+  proof losses_grow(self, submission)
   line = submission.line
   arrival = submission.arrival
   position = first_match(@classes, submission) else {
@@ -198,22 +198,61 @@ fn Replay.submit(edit self, submission: Submission) {
     fail BadLine { line, message: "this submission would be admitted after 2^63 - 1 ns" }
   }
 
-  for later in position + 1..@classes.size {
-    invariant every i in 0..@classes.size {
-      if @meters[i].is_unused() {
-        seen = if i < later { @submitted + [submission] } else { @submitted + [] }
-        is_first_loss(@classes, i, seen, @shadows.get(i))
-      }
-    }
+  // These two steps save the prover a long search for the claim about losses.
+  prove not @meters[position].is_unused()
+  prove every i in 0..position { not is_match(@classes[i], submission) }
+  note_shadows(edit @shadows, @classes, @meters, submission, position)
+  proof losses_are_noted(old self, submission, position, @shadows)
+  @submitted = proof_only(@submitted + [submission])
+}
 
-    if @meters[later].is_unused()
-        and not @shadows.has(later)
-        and passes(@classes[later], submission) {
-      @shadows[later] = Shadow { line, taken_by: position }
+// Each later class whose filter the submission passes has lost it. This notes that for the classes
+// that have had no submission, and no earlier loss.
+fn note_shadows(
+  edit shadows: Map<Size, Shadow>,
+  classes: [Class],
+  meters: [Meter],
+  submission: Submission,
+  taken_by: Size,
+) {
+  proved require taken_by < classes.size and meters.size == classes.size
+
+  claim every i in 0..classes.size {
+    if i > taken_by and meters[i].is_unused() {
+      is_noted(classes[i], submission, taken_by, (old shadows).get(i), shadows.get(i))
+    } else {
+      shadows.get(i) == (old shadows).get(i)
     }
   }
 
-  @submitted = proof_only(@submitted + [submission])
+  for later in taken_by + 1..classes.size {
+    invariant every i in 0..classes.size {
+      if taken_by < i < later and meters[i].is_unused() {
+        is_noted(classes[i], submission, taken_by, (old shadows).get(i), shadows.get(i))
+      } else {
+        shadows.get(i) == (old shadows).get(i)
+      }
+    }
+
+    if meters[later].is_unused() and not shadows.has(later) and passes(classes[later], submission) {
+      shadows[later] = Shadow { line: submission.line, taken_by }
+    }
+  }
+}
+
+// Whether `after` is the class's first loss, if that was `before` until this submission was taken.
+spec fn is_noted(
+  class: Class,
+  lost: Submission,
+  taken_by: Int,
+  before: Shadow?,
+  after: Shadow?,
+) -> Bool {
+  if before is none and is_match(class, lost) {
+    after is some(shadow) and shadow.line == lost.line and shadow.taken_by == taken_by
+  } else {
+    after == before
+  }
 }
 
 fn cost_of(submission: Submission, class: Class) -> Tokens {
@@ -235,9 +274,6 @@ pub fn Replay.never_matched(self) -> List<Unmatched> {
   proof unused_means_unmatched(self)
   var rules = List<Unmatched>()
   for position, meter in @meters {
-    invariant rules.map(rule => Int(rule.position))
-      == range_list(0, position).filter(i => not is_matched(@classes, i, @submitted))
-
     if meter.is_unused() {
       rules.push(Unmatched { position, shadow: @shadows.get(position) })
     }

@@ -13,20 +13,29 @@ proof fn charges_grow(classes: [Class], done: [Submission], next: Submission) {
   }
 }
 
-// A class's first loss stays its first. If it has had none, the next submission may be it.
-proof fn losses_grow(
-  classes: [Class],
-  done: [Submission],
+// A submission that doesn't pass a class's filter is no loss to it.
+proof fn losses_grow(replay: Replay, next: Submission) {
+  claim every i in 0..replay.classes.size {
+    if replay.meters[i].is_unused() and not is_match(replay.classes[i], next) {
+      is_first_loss(replay.classes, i, replay.submitted + [next], replay.shadows.get(i))
+    }
+  }
+}
+
+// One that an earlier class takes is its first loss, unless it has had one.
+proof fn losses_are_noted(
+  replay: Replay,
   next: Submission,
+  taken_by: Int,
   shadows: Map<Size, Shadow>,
 ) {
-  claim every i in 0..classes.size {
-    if is_first_loss(classes, i, done, shadows.get(i)) {
-      if shadows.has(i) or not is_match(classes[i], next) {
-        is_first_loss(classes, i, done + [next], shadows.get(i))
-      } else if class_of(classes, next) is some(taken_by) and taken_by < i {
-        is_first_loss(classes, i, done + [next], Shadow { line: next.line, taken_by })
-      }
+  require class_of(replay.classes, next) == taken_by
+
+  claim every i in 0..replay.classes.size {
+    is_later = i > taken_by and replay.meters[i].is_unused()
+    if is_later
+        and is_noted(replay.classes[i], next, taken_by, replay.shadows.get(i), shadows.get(i)) {
+      is_first_loss(replay.classes, i, replay.submitted + [next], shadows.get(i))
     }
   }
 }
