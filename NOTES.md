@@ -8,7 +8,7 @@
   no tokens, holds up nobody, and isn't offered to a later class.
 - **May a trace's timestamps go backward?** They may, as they do when several CPUs record them. The
   trace isn't sorted: a submission still leaves after those above it in its class, and that counts
-  toward its wait. The report has a note for each class in which that happens.
+  toward its wait. The report has a note for each class in which that happens to an admitted one.
 - **Has a rule "matched" if earlier rules took everything that passes its filter?** No. It's listed
   with the rules that never matched, and marked as shadowed.
 
@@ -20,6 +20,7 @@
 5. In no stretch of time does a class get more than its burst plus what its rate refills.
 6. No submission waits longer than its bucket and those ahead of it make it.
 7. Every submission is reported once: as admitted, refused or unmetered.
+8. A rule is listed as never matched if and only if it was no submission's first match.
 
 ## Other rules
 - Waiting is for tokens and for earlier submissions of the same class. The device itself takes no
@@ -28,10 +29,13 @@
 - The replay goes on past the trace's last timestamp, until every queue is empty.
 - A submission of 0 bytes in a `cost=bytes` class is free, but still waits its turn.
 - If several submissions share the worst wait, the report names the first.
+- A shadowed rule is shown with the first submission that passed its filter, and the class that
+  took it.
 - Two classes can't have the same name. A name is one word, with no `=`.
 - A filter that names a column that the trace lacks, or compares a number with a text, is a mistake
   in the rules, even if no submission would reach it.
 - Spaces around a trace's cells are dropped. An empty cell fails every comparison but `= null`, and
   so it passes a negated one, such as `!= 3`.
+- In a quoted cell, spaces inside the quotes are dropped too, and one outside them is a mistake.
 - Numbers go up to 2^63 - 1. An admission later than that many nanoseconds is a mistake in the trace.
 - The first mistake ends the run, and no report is printed.

@@ -82,6 +82,14 @@ test "time that goes backward within a class is pointed out" with scenarios {
   })
 }
 
+test "a refused submission's time doesn't count as going backward" with scenarios {
+  with_tool(() => {
+    write_file("rules", "a rate=1 burst=1 cost=bytes where true")
+    result = run_command("rules -", input: "time_ns,bytes\n50,2\n20,1\n10,2\n")
+    expect result.exit_code == 0 and not result.stdout.contains("Note:")
+  })
+}
+
 test "a cell can't add a line to the report or control the terminal" with scenarios {
   with_tool(() => {
     write_file("rules", "")

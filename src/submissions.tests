@@ -48,6 +48,7 @@ test "a bad row is refused, with its line" {
   expect mistake(header + "1").starts_with("3: ")
   expect mistake(header + "1,2,3").starts_with("3: ")
   expect mistake(header + "\"1,2") == "3: a quote isn't closed"
+  expect mistake(header + "1, \"2\"") == "3: an unquoted cell contains a quote"
 }
 
 type Few = Int where 0 <= it <= 3
