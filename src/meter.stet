@@ -143,7 +143,8 @@ pub fn Meter.worst(self) -> Admission? {
   }
 
   claim if result is some(worst) {
-    @admitted.first_where(other => other.wait() == worst.wait()) == worst
+    longest = worst.time - worst.charge.arrival
+    @admitted.first_where(other => other.time - other.charge.arrival == longest) == worst
   }
 
   @admitted.max_by(admission => admission.wait())
