@@ -54,19 +54,39 @@ Filters can use any other columns that you add. `priority` holds whole numbers, 
 text unless their heading ends in `:int`, as in `sector:int`. Match an empty cell with `= null`.
 
 ## What's proved
-For each submission that's replayed, with any rates, bursts and times:
-- It's charged once, to the first class whose filter it passes, or else it's recorded as unmetered.
-  No other class is charged. Whether it passes a filter is the filter library's answer.
-- A bucket never holds more tokens than its burst, or fewer than zero.
-- It's never admitted before its arrival time, or before one that its class was given earlier.
-- It's admitted at the first nanosecond at which it has arrived, it's next and its tokens are there.
-  It's refused only if it costs more than the burst. It's an error only if its time would come
-  after 2^63 - 1 ns.
+For any trace that's replayed to its end, with any rates, bursts and times:
+- Every row below the header is replayed once, in order, with the values that are in its cells.
+- Each is charged to the first class whose filter it passes, and to no other. With no such class,
+  it's unmetered. It's refused if it costs more than the burst, and otherwise admitted.
+- Each is in just one of the lists of admitted, refused and unmetered submissions, and those lists
+  have nothing else.
+- A replay starts with full buckets and empty lists. A bucket never holds more tokens than its
+  burst, or fewer than zero.
+- No submission is admitted before its arrival time, and those of one class leave in trace order.
 - In no stretch of time does a class get more than its burst plus what its rate refills.
-- The submission that's picked as a class's worst waited at least as long as any other in it.
+- No submission could have been admitted a nanosecond sooner without breaking one of those rules.
+- A class's worst is the first of its submissions that waited longest. Its note about time going
+  backward is for the first admitted one that arrived before the one ahead of it.
+- The rules that never matched are just those that were no submission's first match, in rule order.
+  One is shadowed if and only if a submission passes its filter. The first such submission is the
+  one that's named, with the earlier class that took it.
+
+A replay only stops early if a row can't be read, or an admission would come after 2^63 - 1 ns.
+Then no report is printed.
+
+The proofs begin at the classes and the columns as they were read, and end at the lists that the
+report is printed from. They take the CSV library's claims about a text's rows as given, and whether
+a submission passes a filter is the filter library's answer.
 
 ## What's only tested
-Reading both files, checking the filters against the trace's columns, handing every row to the
-replay in trace order, finding the rules that never matched, and printing the report. The tests
-compare replays with a model that steps a nanosecond at a time, and run a million submissions
-through the built program. That a filter has an answer for a row is also checked on every call.
+- Reading the rules and the trace's header, and checking the filters against its columns.
+- Which rows count as mistakes, and which line each row is on.
+- That filters mean what this page says.
+- Printing the report, with its counts, its waits and the fields of unmetered submissions.
+
+The tests draw rules and traces, with filters on every kind of column and with empty cells. They
+compare replays with two models in [src/model.tests](src/model.tests). One steps a nanosecond at a
+time, and the other takes any numbers up to 2^63 - 1. They also compare each printed line with the
+model's, read the printed numbers back, and run a million submissions through the built program.
+
+That a filter has an answer for a row is tested, and checked on every call.
