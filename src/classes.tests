@@ -43,3 +43,10 @@ test "a rate or a burst is a positive whole number" {
   expect mistake("a rate={bad} burst=1 where true") == "1: rate {reason}"
   expect mistake("a rate=1 burst={bad} where true") == "1: burst {reason}"
 }
+
+test "a bare CR doesn't hide the rules after a comment" {
+  expect mistake("# limits\ra rate=1 burst=1 where true\r")
+    == "1: a line has to end with LF or CR LF"
+  expect mistake("a rate=1 burst=1 where false\n# the rest\rb rate=1 burst=1 where true\n")
+    == "2: a line has to end with LF or CR LF"
+}
