@@ -50,3 +50,40 @@ test "a bare CR doesn't hide the rules after a comment" {
   expect mistake("a rate=1 burst=1 where false\n# the rest\rb rate=1 burst=1 where true\n")
     == "2: a line has to end with LF or CR LF"
 }
+
+// All that Unicode counts as ending a line, and so all that an editor might show that way.
+table Ending   | text: Str {
+  lf           | "\n"
+  crlf         | "\r\n"
+  cr           | "\r"
+  vertical_tab | "\u{b}"
+  form_feed    | "\u{c}"
+  next_line    | "\u{85}"
+  line_end     | "\u{2028}"
+  paragraph    | "\u{2029}"
+}
+
+type Content = blank | comment | rule
+
+test "every rule that's written is read, or else the file is refused" (
+  lines: List<(Content, Ending)>,
+) {
+  var text = "", written = List<Text>()
+  for i, (content, ending) in lines {
+    text.add(match content {
+      :blank => ""
+      :comment => "# c{i} rate=1 burst=1 where true"
+      :rule => "c{i} rate=1 burst=1 where true"
+    })
+
+    text.add(ending.text)
+    if content is :rule { written.push("c{i}") }
+  }
+
+  all = parse(text) catch _ {
+    expect lines.any(((_, ending)) => ending is not :lf | :crlf)
+    return
+  }
+
+  expect all.map(class => class.name) == written
+}
