@@ -31,6 +31,8 @@
 - If several submissions share the worst wait, the report names the first.
 - A shadowed rule is shown with the first submission that passed its filter, and the class that
   took it.
+- Lines end with LF or CR LF. Any other line break inside a rule or a comment, such as a bare CR, is
+  a mistake.
 - Two classes can't have the same name. A name is one word, with no `=`.
 - A filter that names a column that the trace lacks, or compares a number with a text, is a mistake
   in the rules, even if no submission would reach it.

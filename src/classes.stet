@@ -15,14 +15,21 @@ pub data Class { line: Size, name: Text, limit: Limit, cost: Cost, filter: filte
 const spaces = ascii_set(" \t")
 const setting_names: List<Text> = ["rate", "burst", "cost"]
 
+// An editor may start a new line at one of these, so a comment that has one could hide a rule.
+const other_line_endings: List<Text> = ["\r", "\u{b}", "\u{c}", "\u{85}", "\u{2028}", "\u{2029}"]
+
 // Returns the classes in rule order.
 pub fn parse(text: Str) -> List<Class> {
   var classes = List<Class>()
   for index, untrimmed in text.trim_prefix("\u{feff}").lines() {
+    line = index + 1
     rule = untrimmed.trim()
+    if other_line_endings.any(ending => rule.contains(ending)) {
+      fail BadLine { line, message: "a line has to end with LF or CR LF" }
+    }
+
     if rule.is_empty() or rule.starts_with("#") { continue }
 
-    line = index + 1
     class = parse_rule(rule, line)
     if classes.first_where(other => other.name == class.name) is some(other) {
       fail BadLine { line, message: "line {other.line} already has a class called {class.name}" }
