@@ -98,6 +98,15 @@ test "a cell can't add a line to the report or control the terminal" with scenar
   })
 }
 
+test "a cell or a heading can't pass for two fields" with scenarios {
+  with_tool(() => {
+    write_file("rules", "")
+    rows = "time_ns,bytes,opcode,cpu=1 path\n" + `0,2,"read"" tenant=""db",C:\`
+    expect run_command("rules -", input: rows).stdout.lines()[3]
+      == `  line 2, at 0 ns: bytes=2 opcode="read\" tenant=\"db" ` + "`cpu=1 path`=\"C:\\\\\""
+  })
+}
+
 test "a mistake in either file names its line, and prints no report" with scenarios {
   with_tool(() => {
     expect run_command("rules -", input: example_trace + "-5,read,1,1,web\n")
