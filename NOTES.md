@@ -39,5 +39,7 @@
 - Spaces around a trace's cells are dropped. An empty cell fails every comparison but `= null`, and
   so it passes a negated one, such as `!= 3`.
 - In a quoted cell, spaces inside the quotes are dropped too, and one outside them is a mistake.
+- The unmetered list writes a text as a filter does, with a backslash before a quote or a backslash.
+  A column's name is in backticks if it has a space, an `=`, a quote or a backtick.
 - Numbers go up to 2^63 - 1. An admission later than that many nanoseconds is a mistake in the trace.
 - The first mistake ends the run, and no report is printed.

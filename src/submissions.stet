@@ -24,11 +24,31 @@ pub fn Submission.describe(self) -> Text {
   var parts = List<Text>()
   for name, value in @fields {
     if name == time_column { continue }
-    if value is :int(number) { parts.push("{name}={number}") }
-    if value is :text(text) { parts.push("{name}=\"{text}\"") }
+    label = if name.find_in(punctuation) is none { name } else { quoted(name, '`') }
+    match value {
+      :int(number) => parts.push("{label}={number}")
+      :text(text) => parts.push("{label}={quoted(text, '"')}")
+      :null => {}
+      else => panic("a cell is a number, a text or empty")
+    }
   }
 
   parts.join(" ")
+}
+
+// A name that has one of these goes in backticks, or it could pass for more than one field.
+const punctuation = ascii_set(" =\"`")
+
+// Writes a text or a name as a filter does, with a backslash before each `mark` and backslash.
+fn quoted(text: Str, mark: Char) -> Text {
+  var written = "{mark}"
+  for char in text.chars {
+    if char == mark or char == '\\' { written.push('\\') }
+    written.push_char(char)
+  }
+
+  written.push_char(mark)
+  written
 }
 
 pub type Trace { reader: csv.Reader, pub readonly columns: Columns }
