@@ -19,3 +19,17 @@ repeat() {
 printf 'time_ns,bytes\n0,%d\n' $n > trace
 { echo 'all rate=1 burst=1 where true'; repeat 'c%d rate=1 burst=1 where bytes > 0\n'; } > rules
 expect_line 'many rules' "^Rules that never matched: $n\$"
+
+{ printf 'a rate=1 burst=1 where '; repeat 'bytes = %d or '; echo false; } > rules
+expect_line 'a long filter' '^Admitted by a:$'
+
+{ printf 'a rate=1 burst=1 where bytes in (0'; repeat ', %d'; echo ')'; } > rules
+expect_line 'a long list' '^Admitted by a:$'
+
+{ printf 'a rate=1 burst=1 where '; repeat 'c%d = null or '; echo false; } > rules
+{ printf time_ns,bytes; repeat ',c%d'; printf '\n0,0'; repeat ',%d'; echo; } > trace
+expect_line 'many columns' " c$n=\"$n\"\$"
+
+echo "a rate=1 burst=1 where tenant like '%1%2%3%x' or tenant contains '1 x'" > rules
+{ printf 'time_ns,bytes,tenant\n0,0,"'; repeat '""%d '; echo 'end"'; } > trace
+expect_line 'a long cell' "\"$n end\"\$"
