@@ -20,7 +20,7 @@ const other_line_endings: List<Text> = ["\r", "\u{b}", "\u{c}", "\u{85}", "\u{20
 
 // Returns the classes in rule order.
 pub fn parse(text: Str) -> List<Class> {
-  var classes = List<Class>()
+  var classes = List<Class>(), lines_by_name = Map<Text, Size>()
   for index, untrimmed in text.trim_prefix("\u{feff}").lines() {
     line = index + 1
     rule = untrimmed.trim()
@@ -31,10 +31,11 @@ pub fn parse(text: Str) -> List<Class> {
     if rule.is_empty() or rule.starts_with("#") { continue }
 
     class = parse_rule(rule, line)
-    if classes.first_where(other => other.name == class.name) is some(other) {
-      fail BadLine { line, message: "line {other.line} already has a class called {class.name}" }
+    if lines_by_name.get(class.name) is some(earlier) {
+      fail BadLine { line, message: "line {earlier} already has a class called {class.name}" }
     }
 
+    lines_by_name[class.name] = line
     classes.push(class)
   }
 
