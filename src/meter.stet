@@ -54,13 +54,14 @@ spec fn is_earliest(limit: Limit, admissions: [Admission]) -> Bool {
     }
 }
 
-// These two are in billionths of a token.
+// These two are in billionths of a token, because a rate is for a second and a time is in
+// nanoseconds. They don't use the bucket's own constant, so that a wrong one can't be proved.
 spec fn spent(admissions: [Admission]) -> Int {
-  admissions.sum(admission => admission.charge.cost) * parts_per_token
+  admissions.sum(admission => admission.charge.cost) * 1_000_000_000
 }
 
 spec fn allowance(limit: Limit, nanoseconds: Int) -> Int {
-  limit.burst * parts_per_token + limit.rate * nanoseconds
+  limit.burst * 1_000_000_000 + limit.rate * nanoseconds
 }
 
 pub fn Meter.new(limit: Limit) -> Meter {

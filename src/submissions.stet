@@ -64,11 +64,12 @@ pub spec fn rows_of(text: [u8]) -> [List<List<u8>>] {
 pub spec fn Trace.rows_left(self) -> [List<List<u8>>] { csv.table_of(@reader.remaining(), ',') }
 
 // Whether the submission has this row's cells as its fields, and those give its time and its size.
+// This spells out the two names, so that a slip in the code's constants can't be proved.
 pub spec fn Submission.is_row(self, columns: Columns, row: [List<u8>]) -> Bool {
   columns.size <= row.size
-    and @fields.get(time_column) is some(:int(arrival))
+    and @fields.get("time_ns") is some(:int(arrival))
     and arrival == @arrival
-    and @fields.get(bytes_column) is some(:int(bytes))
+    and @fields.get("bytes") is some(:int(bytes))
     and bytes == @bytes
     and every i, column in columns.entry_list() {
       @fields.get(column.key) is some(value) and is_cell(value, column.value, row[i].trim())
