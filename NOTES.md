@@ -11,6 +11,18 @@
   toward its wait. The report has a note for each class in which that happens to an admitted one.
 - **Has a rule "matched" if earlier rules took everything that passes its filter?** No. It's listed
   with the rules that never matched, and marked as shadowed.
+- **Does the device's clock tick in whole nanoseconds?** It does here, so every admission is rounded
+  up to one. If a submission costs the whole burst, the bucket has no room for what's refilled in
+  that moment, and the rounding adds up, by under 1 ns for each one in the queue. With
+  `rate=3000000 burst=1`, one second of arrivals at just that rate has a worst wait of 2 ms, and
+  with `burst=2` it has none. The alternative is to keep exact times and round only what's printed.
+  Then the printed times could break rule 5 by a nanosecond.
+- **Is an empty cell the empty text?** No, it's null. So `tenant = ""` matches nothing, and
+  `tenant != ""` matches everything, even a submission with no tenant. The alternatives are to
+  refuse `""` in a filter, or to read it as `null`.
+- **Should a trace that isn't strict CSV in UTF-8 be accepted?** It's refused. That includes a space
+  outside a quoted cell, as in `1, "x"`, two columns with no name, and a single byte that isn't
+  UTF-8. The alternative is to repair such a trace, and risk misreading it.
 
 ## Rules that must always hold
 1. A submission is charged only to the first class, in rule order, whose filter it passes, or to none.
@@ -25,7 +37,7 @@
 ## Other rules
 - Waiting is for tokens and for earlier submissions of the same class. The device itself takes no
   time, and classes don't hold each other up.
-- Tokens refill evenly, and fractions of one are kept. A wait is rounded up to a whole nanosecond.
+- Tokens refill evenly, and fractions of one are kept, up to the burst.
 - The replay goes on past the trace's last timestamp, until every queue is empty.
 - A submission of 0 bytes in a `cost=bytes` class is free, but still waits its turn.
 - If several submissions share the worst wait, the report names the first.
@@ -38,8 +50,9 @@
   in the rules, even if no submission would reach it.
 - Spaces around a trace's cells are dropped. An empty cell fails every comparison but `= null`, and
   so it passes a negated one, such as `!= 3`.
-- In a quoted cell, spaces inside the quotes are dropped too, and one outside them is a mistake.
+- In a quoted cell, spaces inside the quotes are dropped too.
 - The unmetered list writes a text as a filter does, with a backslash before a quote or a backslash.
   A column's name is in backticks if it has a space, an `=`, a quote or a backtick.
-- Numbers go up to 2^63 - 1. An admission later than that many nanoseconds is a mistake in the trace.
+- Numbers go up to 2^63 - 1. An admission later than that many nanoseconds is a mistake in the
+  trace.
 - The first mistake ends the run, and no report is printed.

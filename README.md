@@ -25,8 +25,8 @@ Without `--summary` it also lists every submission by its line in the trace, as 
 [example/report.txt](example/report.txt). Give `-` as the trace to read standard input.
 
 It exits with 1 for a mistake in either file, and names the line. It exits with 2 for a wrong
-command line or a file that can't be read, and with 3 if the report couldn't be written. Ten million
-submissions take about 13 seconds and 750 MB.
+command line or a file that can't be read or isn't UTF-8, and with 3 if the report couldn't be
+written. Ten million submissions take about 13 seconds and 750 MB, or 1.2 GB if all are unmetered.
 
 ## The rules
 Each line is a class, and the first whose filter a submission passes is the one that's charged.
@@ -40,8 +40,9 @@ Blank lines, and lines that begin with `#`, are skipped.
 - A submission costs one token, or with `cost=bytes` one for each byte. One that costs more than the
   burst could never be paid for, so it's refused, and holds up nobody.
 - A filter compares the trace's columns with `=`, `!=`, `<`, `<=`, `>`, `>=` and `in (1, 2)`. Text
-  goes in quotes, and also has `contains`, `starts_with` and `like`, which alone ignore case. Join
-  them with `and`, `or`, `not` and parentheses. `where true` takes everything.
+  goes in quotes, and also has `contains`, `starts_with` and `like`, which alone ignore the case of
+  A to Z. In a `like`, `%` is any run of characters and `_` is one. Join them with `and`, `or`,
+  `not` and parentheses. `where true` takes everything.
 
 ## The trace
 It's CSV with a header, and a row for each submission.
@@ -72,14 +73,15 @@ For any trace that's replayed to its end, with any rates, bursts and times:
   one that's named, with the earlier class that took it.
 
 A replay only stops early if a row can't be read, or an admission would come after 2^63 - 1 ns.
-Then no report is printed.
+Then no report is printed. It never starts unless the filters have been checked.
 
 The proofs begin at the classes and the columns as they were read, and end at the lists that the
 report is printed from. They take the CSV library's claims about a text's rows as given, and whether
 a submission passes a filter is the filter library's answer.
 
 ## What's only tested
-- Reading the rules and the trace's header, and checking the filters against its columns.
+- Reading the two files, the rules and the trace's header, and checking the filters against its
+  columns.
 - Which rows count as mistakes, and which line each row is on.
 - That filters mean what this page says.
 - Printing the report, with its counts, its waits and the fields of unmetered submissions.
@@ -87,6 +89,7 @@ a submission passes a filter is the filter library's answer.
 The tests draw rules and traces, with filters on every kind of column and with empty cells. They
 compare replays with two models in [src/model.tests](src/model.tests). One steps a nanosecond at a
 time, and the other takes any numbers up to 2^63 - 1. They also compare each printed line with the
-model's, read the printed numbers back, and run a million submissions through the built program.
+model's, and read the printed numbers and fields back. Scripts run a million submissions through the
+built program, and 300,000 rules or columns.
 
 That a filter has an answer for a row is tested, and checked on every call.

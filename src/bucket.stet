@@ -1,5 +1,6 @@
 // A token bucket on a clock of whole nanoseconds. It counts billionths of a token, so a rate of n
-// tokens a second adds exactly n of those each nanosecond, and nothing is lost to rounding.
+// tokens a second adds exactly n of those each nanosecond. A wait is rounded up to a whole
+// nanosecond, and what's refilled meanwhile is kept, as far as the burst has room for it.
 
 pub const parts_per_token = 1_000_000_000
 

@@ -27,6 +27,12 @@ test "a wait is rounded up, and the spare part of a token is kept" {
     == [0, 333_333_334, 666_666_667, second]
 }
 
+// NOTES.md asks the owner about this.
+test "the rounding adds up if the burst has no room for the spare part" {
+  expect debit_times(Limit { rate: 3, burst: 1 }, [(1, 0), (1, 0), (1, 0), (1, 0)])
+    == [0, 333_333_334, 666_666_668, second + 2]
+}
+
 test "a debit never comes before the last one, even if it's free or arrived earlier" {
   expect debit_times(Limit { rate: 1, burst: 9 }, [(1, 50), (0, 10), (1, 20)]) == [50, 50, 50]
 }

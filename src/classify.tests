@@ -36,6 +36,16 @@ test "an empty cell equals null, and nothing else" {
   expect first_match(all, submission_of("0,flush,0,,")) == 1
 }
 
+// NOTES.md asks the owner about this.
+test "an empty cell passes a test that it isn't the empty text" {
+  expect first_match(classes_for(["tenant != ''"]), submission_of("0,flush,0,,")) == 0
+}
+
+test "only the case of ASCII letters is ignored" {
+  all = classes_for(["tenant contains 'écho'", "tenant like '_CH%'"])
+  expect first_match(all, submission_of("0,read,0,0,Écho")) == 1
+}
+
 test "a filter that doesn't fit the trace is refused, even where it would never be tried" {
   expect mistake("true or opcode = read")
     == "2: the trace has no read column. If that's a text, put it in quotes"
