@@ -35,7 +35,7 @@ fn replay_texts(rules_text: Str, trace_text: Str) -> Replay {
   }
 
   // A replay would panic at a filter that doesn't fit the trace, so the check comes first.
-  claim before replay.run(_, _) { classify.check returned _ }
+  claim before replay.run(replayed, _) { classify.check(replayed, _) returned _ }
 
   all = classes.parse(rules_text) catch e { fail Failure.bad_rules(e) }
   var recorded = Trace.open(trace_text) catch e { fail Failure.bad_trace(e) }
