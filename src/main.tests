@@ -121,6 +121,74 @@ test "a mistake in either file names its line, and prints no report" with scenar
   })
 }
 
+const half_tagged = "time_ns,opcode,bytes,tenant\n"
+  + "0,write,4096,db\n0,flush,0,\n0,write,4096,\"\"\n0,write,4096,db\n"
+
+test "an empty text in a filter is a mistake, even if no submission would reach it" with scenarios {
+  message = "no cell is an empty text. Match an empty cell with = null"
+  with_tool(() => {
+    write_file("trace", half_tagged)
+    write_file("rules", `tagged rate=1000 burst=1 where tenant != ""`)
+    expect run_command("rules trace") == refusal(1, "line 1 of the rules: {message}")
+    write_file("rules", `a rate=1 burst=1 where "" = tenant`)
+    expect run_command("--summary rules trace") == refusal(1, "line 1 of the rules: {message}")
+    write_file(
+      "rules",
+      "# nothing gets past all\nall rate=1 burst=1 where true\n"
+        + `rest rate=1 burst=1 where not (bytes > 0 or tenant in ("db", ''))`,
+    )
+    expect run_command("rules -", input: "time_ns,opcode,bytes,tenant\n")
+      == refusal(1, "line 3 of the rules: {message}")
+  })
+}
+
+test "!= null takes just the submissions whose cell isn't empty" with scenarios {
+  expected = """
+    class   admitted  refused  worst_wait_ns  worst_line
+    tagged         2        0        1000000           5
+
+    Admitted by tagged:
+      line  arrival_ns  admitted_ns  wait_ns
+         2           0            0        0
+         5           0      1000000  1000000
+
+    Submissions that passed unmetered: 2
+      line 3, at 0 ns: opcode="flush" bytes=0
+      line 4, at 0 ns: opcode="write" bytes=4096
+
+    Rules that never matched: 0
+
+    """
+  with_tool(() => {
+    write_file("rules", "tagged rate=1000 burst=1 where tenant != null\n")
+    expect run_command("rules -", input: half_tagged) == CommandResult { stdout: expected }
+  })
+}
+
+test "a text may be a space or have quotes, and a comment may have an empty one" with scenarios {
+  rules = """
+    # was: tenant = ""
+    blank rate=1 burst=1 where tenant = " "
+    quoted rate=1 burst=1 where tenant = "say \\"hi\\""
+    """
+  rows = "time_ns,opcode,bytes,tenant\n" + `0,read,512,"say ""hi"""` + "\n7,read,512,\n"
+  expected = """
+    class   admitted  refused  worst_wait_ns  worst_line
+    blank          0        0              -           -
+    quoted         1        0              0           2
+
+    Submissions that passed unmetered: 1
+
+    Rules that never matched: 1
+      blank (rules line 2): no submission passes its filter
+
+    """
+  with_tool(() => {
+    write_file("rules", rules)
+    expect run_command("--summary rules -", input: rows) == CommandResult { stdout: expected }
+  })
+}
+
 test "a wrong command line or an unreadable file exits with 2" with scenarios {
   with_tool(() => {
     expect run_command("rules").exit_code == 2
