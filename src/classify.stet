@@ -42,6 +42,18 @@ pub fn passes(class: Class, submission: Submission) -> Bool {
     else panic("the filter was checked against the trace's columns")
 }
 
+// Whether an empty text is anywhere in the filter.
+pub spec fn has_empty_text(filter: Filter) -> Bool {
+  match filter {
+    :all_of(parts) | :any_of(parts) | :none_of(parts) => any part in parts { has_empty_text(part) }
+    :compare(left, _, right) => left is :value(:text("")) or right is :value(:text(""))
+    :one_of(operand, values) => operand is :value(:text(""))
+      or any value in values { value is :text("") }
+    :is_null(operand) => operand is :value(:text(""))
+    :exists(_, inner) => has_empty_text(inner)
+  }
+}
+
 // Fails if a filter names a column that the trace lacks, or compares a number with a text. This
 // looks at every part of every filter, so a mistake is found even if no submission would reach it.
 pub fn check(classes: [Class], columns: Columns) {
@@ -55,6 +67,8 @@ pub fn check(classes: [Class], columns: Columns) {
 
 // `filters.parse` limits how deep this recursion can go.
 fn check_filter(filter: Filter, columns: Columns, line: Size) {
+  claim if succeeds { not has_empty_text(filter) }
+
   match filter {
     :all_of(parts) | :any_of(parts) | :none_of(parts) => for part in parts {
       check_filter(part, columns, line)

@@ -95,3 +95,71 @@ test "a filter of any depth is either refused or has an answer" {
 
   expect passes(all[0], submission_of("0,read,1,1,a")) == (depth % 2 == 0)
 }
+
+// Each of these is a text, as a filter writes it.
+table Term      | text: Str {
+  column        | "tenant"
+  word          | "'a'"
+  space         | "' '"
+  double_quotes | `'""'`
+  single_quotes | `"''"`
+  escaped_quote | `"\""`
+  empty         | `""`
+  empty_single  | "''"
+}
+
+table Operator | symbol: Str {
+  equal        | "="
+  unequal      | "!="
+  less         | "<"
+  at_most      | "<="
+  greater      | ">"
+  at_least     | ">="
+  contains     | "contains"
+  starts_with  | "starts_with"
+  like         | "like"
+  not_like     | "not like"
+}
+
+type Written =
+  | constant(Bool)
+  | compared(Term, Operator, Term)
+  | null_test(Term, is_negated: Bool)
+  | listed(Term, is_negated: Bool, List<Term>)
+  | negated(Written)
+  | both(Written, Written)
+  | either(Written, Written)
+
+// Returns the filter's text, and adds each term that's in it to `terms`.
+fn Written.text(self, edit terms: List<Term>) -> Text {
+  match self {
+    :constant(value) => "{value}"
+    :compared(left, operator, right) => {
+      terms += [left, right]
+      "{left.text} {operator.symbol} {right.text}"
+    }
+    :null_test(term, is_negated) => {
+      terms.push(term)
+      "{term.text} {if is_negated { "!=" } else { "=" }} null"
+    }
+    :listed(term, is_negated, items) => {
+      terms += [term] + items
+      values = items.filter(item => item is not :column).map(item => item.text).join(", ")
+      "{term.text} {if is_negated { "not in" } else { "in" }} ({values})"
+    }
+    :negated(inner) => "not {inner.text(edit terms)}"
+    :both(a, b) => "({a.text(edit terms)} and {b.text(edit terms)})"
+    :either(a, b) => "({a.text(edit terms)} or {b.text(edit terms)})"
+  }
+}
+
+// The claims begin at the filter as it was parsed, and this begins at what was written.
+test "a filter on texts is refused if and only if one of them is empty" (written: Written) {
+  var terms = List<Term>()
+  filter = written.text(edit terms)
+  if terms.any(term => term is :empty | :empty_single) {
+    expect mistake(filter) == "2: no cell is an empty text. Match an empty cell with = null"
+  } else {
+    expect mistake(filter) == "none"
+  }
+}

@@ -34,6 +34,11 @@ fn replay_texts(rules_text: Str, trace_text: Str) -> Replay {
     )
   }
 
+  // A filter with an empty text in it never gets as far as a report.
+  claim if succeeds {
+    every class in result.classes { not classify.has_empty_text(class.filter) }
+  }
+
   // A replay would panic at a filter that doesn't fit the trace, so the check comes first.
   claim before replay.run(replayed, _) { classify.check(replayed, _) returned _ }
 
