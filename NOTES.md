@@ -17,9 +17,6 @@
   `rate=3000000 burst=1`, one second of arrivals at just that rate has a worst wait of 2 ms, and
   with `burst=2` it has none. The alternative is to keep exact times and round only what's printed.
   Then the printed times could break rule 5 by a nanosecond.
-- **Is an empty cell the empty text?** No, it's null. So `tenant = ""` matches nothing, and
-  `tenant != ""` matches everything, even a submission with no tenant. The alternatives are to
-  refuse `""` in a filter, or to read it as `null`.
 - **Should a trace that isn't strict CSV in UTF-8 be accepted?** It's refused. That includes a space
   outside a quoted cell, as in `1, "x"`, two columns with no name, and a single byte that isn't
   UTF-8. The alternative is to repair such a trace, and risk misreading it.
@@ -33,6 +30,7 @@
 6. No submission waits longer than its bucket and those ahead of it make it.
 7. Every submission is reported once: as admitted, refused or unmetered.
 8. A rule is listed as never matched if and only if it was no submission's first match.
+9. A filter with an empty text in it never gets as far as a report.
 
 ## Other rules
 - Waiting is for tokens and for earlier submissions of the same class. The device itself takes no
@@ -46,8 +44,9 @@
 - Lines end with LF or CR LF. Any other line break inside a rule or a comment, such as a bare CR, is
   a mistake.
 - Two classes can't have the same name. A name is one word, with no `=`.
-- A filter that names a column that the trace lacks, or compares a number with a text, is a mistake
-  in the rules, even if no submission would reach it.
+- A filter that names a column that the trace lacks, compares a number with a text, or has an empty
+  text anywhere, is a mistake in the rules, even if no submission would reach it. If a comparison has
+  an empty text and another mistake, as `bytes = ""` does, the other one is reported.
 - Spaces around a trace's cells are dropped. An empty cell fails every comparison but `= null`, and
   so it passes a negated one, such as `!= 3`.
 - In a quoted cell, spaces inside the quotes are dropped too.

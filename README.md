@@ -43,6 +43,8 @@ Blank lines, and lines that begin with `#`, are skipped.
   goes in quotes, and also has `contains`, `starts_with` and `like`, which alone ignore the case of
   A to Z. In a `like`, `%` is any run of characters and `_` is one. Join them with `and`, `or`,
   `not` and parentheses. `where true` takes everything.
+- An empty cell is null, so no cell is an empty text, and `""` or `''` in a filter is a mistake.
+  Write `tenant = null` or `tenant != null`.
 
 ## The trace
 It's CSV with a header, and a row for each submission.
@@ -73,7 +75,8 @@ For any trace that's replayed to its end, with any rates, bursts and times:
   one that's named, with the earlier class that took it.
 
 A replay only stops early if a row can't be read, or an admission would come after 2^63 - 1 ns.
-Then no report is printed. It never starts unless the filters have been checked.
+Then no report is printed. It never starts unless the filters have been checked. A filter with
+an empty text in it never gets as far as a report.
 
 The proofs begin at the classes and the columns as they were read, and end at the lists that the
 report is printed from. They take the CSV library's claims about a text's rows as given, and whether
@@ -81,7 +84,7 @@ a submission passes a filter is the filter library's answer.
 
 ## What's only tested
 - Reading the two files, the rules and the trace's header, and checking the filters against its
-  columns.
+  columns. That includes accepting every text that isn't empty.
 - Which rows count as mistakes, and which line each row is on.
 - That filters mean what this page says.
 - Printing the report, with its counts, its waits and the fields of unmetered submissions.

@@ -54,8 +54,9 @@ pub spec fn has_empty_text(filter: Filter) -> Bool {
   }
 }
 
-// Fails if a filter names a column that the trace lacks, or compares a number with a text. This
-// looks at every part of every filter, so a mistake is found even if no submission would reach it.
+// Fails if a filter names a column that the trace lacks, compares a number with a text, or has an
+// empty text. This looks at every part of every filter, so a mistake is found even if no submission
+// would reach it.
 pub fn check(classes: [Class], columns: Columns) {
   for class in classes {
     check_filter(class.filter, columns, class.line)
@@ -73,14 +74,24 @@ fn check_filter(filter: Filter, columns: Columns, line: Size) {
     :all_of(parts) | :any_of(parts) | :none_of(parts) => for part in parts {
       check_filter(part, columns, line)
     }
-    :compare(left, comparison, right) => check_comparison(left, comparison, right, columns, line)
+    :compare(left, comparison, right) => {
+      check_comparison(left, comparison, right, columns, line)
+      check_not_empty(left, line)
+      check_not_empty(right, line)
+    }
     :one_of(operand, values) => {
       _ = kind_of(operand, columns, line)
       for value in values {
         check_comparison(operand, :equal, :value(value), columns, line)
       }
+
+      check_not_empty(operand, line)
+      for value in values { check_not_empty(:value(value), line) }
     }
-    :is_null(operand) => _ = kind_of(operand, columns, line)
+    :is_null(operand) => {
+      _ = kind_of(operand, columns, line)
+      check_not_empty(operand, line)
+    }
     :exists(name, _) => fail BadLine {
       line,
       message: "{name.text} has no parts. Put a column's name in backticks if it has a dot",
@@ -106,6 +117,13 @@ fn check_comparison(
 
   if comparison is :contains | :starts_with | :like and left_kind is :number {
     fail BadLine { line, message: "{comparison.name} needs text, not {describe(left, left_kind)}" }
+  }
+}
+
+// Call this last, so that any other mistake in the same comparison is the one that's reported.
+fn check_not_empty(operand: Operand, line: Size) {
+  if operand is :value(:text("")) {
+    fail BadLine { line, message: "no cell is an empty text. Match an empty cell with = null" }
   }
 }
 

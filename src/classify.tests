@@ -32,13 +32,12 @@ test "the first filter that passes decides" {
 }
 
 test "an empty cell equals null, and nothing else" {
-  all = classes_for(["priority < 9 or priority >= 9 or tenant = ''", "priority = null"])
+  all = classes_for(["priority < 9 or priority >= 9 or tenant like '%'", "priority = null"])
   expect first_match(all, submission_of("0,flush,0,,")) == 1
 }
 
-// NOTES.md asks the owner about this.
-test "an empty cell passes a test that it isn't the empty text" {
-  expect first_match(classes_for(["tenant != ''"]), submission_of("0,flush,0,,")) == 0
+test "an empty cell passes a negated comparison" {
+  expect first_match(classes_for(["tenant != ' '"]), submission_of("0,flush,0,,")) == 0
 }
 
 test "only the case of ASCII letters is ignored" {
@@ -57,6 +56,18 @@ test "a filter that doesn't fit the trace is refused, even where it would never 
   expect mistake("priority") == "2: a column has to be compared with a number or a text"
   expect mistake("^bytes = 1") == "2: a name can't have a ^"
   expect mistake("tenant.name = 'a'").starts_with("2: tenant has no parts")
+}
+
+test "an empty text is refused, even where it's compared with no cell" {
+  expect mistake(each("'' = null", "'' not in ()", "'' = 'a'"))
+    == "2: no cell is an empty text. Match an empty cell with = null"
+}
+
+test "another mistake in a comparison comes before its empty text" {
+  expect mistake("bytes = ''") == "2: can't compare the number column bytes with a text"
+  expect mistake("'' = size").starts_with("2: the trace has no size column")
+  expect mistake("tenant in ('', 7)") == "2: can't compare the text column tenant with a number"
+  expect mistake("'' in ('a', 7)") == "2: can't compare a text with a number"
 }
 
 const operands: List<Text> = [
