@@ -194,8 +194,24 @@ test "a wrong command line or an unreadable file exits with 2" with scenarios {
     expect run_command("rules").exit_code == 2
     expect run_command("x trace") == refusal(2, "\"x\": no such file or folder")
     write_file("binary", [u8(0xff)])
-    expect run_command("rules binary") == refusal(2, "binary isn't UTF-8 text")
+    expect run_command("rules binary") == refusal(2, "binary isn't UTF-8 text, first on line 1")
     expect run_command("--help").stdout.contains("usage")
+  })
+}
+
+test "a file that isn't UTF-8 is refused, with the line of its first bad byte" with scenarios {
+  rows = concat(["time_ns,bytes,tenant\n0,0,café\n0,0,caf", [u8(0xe9)], "\n0,0,", [u8(0xff)]])
+  with_tool(() => {
+    write_file("trace.csv", rows)
+    expect run_command("rules trace.csv")
+      == refusal(2, "trace.csv isn't UTF-8 text, first on line 3")
+    write_file("trace.csv", concat(["time_ns,bytes,tenant\r\n0,0,\"a\n\nb", [u8(0xe2), 0x82]]))
+    expect run_command("rules trace.csv")
+      == refusal(2, "trace.csv isn't UTF-8 text, first on line 4")
+
+    // The rules are refused before the trace is opened.
+    write_file("rules", concat(["\n# caf", [u8(0xe9)], "\n"]))
+    expect run_command("rules missing") == refusal(2, "rules isn't UTF-8 text, first on line 2")
   })
 }
 

@@ -34,3 +34,14 @@ grep -qx 'Submissions that passed unmetered: 250000' out
 awk 'BEGIN { for (line = 2; line <= 1000001; line++) print line }' > lines
 awk '$1 ~ /^[0-9]+$/ { print $1 } $1 == "line" && $3 == "at" { print $2 + 0 }' out |
   sort -n | cmp lines -
+
+# One bad byte below all of those rows is found, in a file and in a pipe.
+printf '0,read,4096,4,caf\351\n' >> trace
+code=0
+"$PROGRAM" rules trace > out 2>&1 || code=$?
+echo "opthrottle: trace isn't UTF-8 text, first on line 1000002" | diff - out
+[ "$code" = 2 ]
+code=0
+cat trace | "$PROGRAM" rules - > out 2>&1 || code=$?
+echo "opthrottle: standard input isn't UTF-8 text, first on line 1000002" | diff - out
+[ "$code" = 2 ]
