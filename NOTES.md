@@ -31,6 +31,7 @@
 7. Every submission is reported once: as admitted, refused or unmetered.
 8. A rule is listed as never matched if and only if it was no submission's first match.
 9. A filter with an empty text in it never gets as far as a report.
+10. When a file is refused as not UTF-8, the line that's named is the first with a bad byte.
 
 ## Other rules
 - Waiting is for tokens and for earlier submissions of the same class. The device itself takes no
@@ -43,6 +44,8 @@
   took it.
 - Lines end with LF or CR LF. Any other line break inside a rule or a comment, such as a bare CR, is
   a mistake.
+- In the message about a bad byte, lines count from 1 and each LF ends one, even inside a quoted cell.
+  A character that's cut short is bad on the line where it begins.
 - Two classes can't have the same name. A name is one word, with no `=`.
 - A filter that names a column that the trace lacks, compares a number with a text, or has an empty
   text anywhere, is a mistake in the rules, even if no submission would reach it. If a comparison has

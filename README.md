@@ -26,7 +26,8 @@ Without `--summary` it also lists every submission by its line in the trace, as 
 
 It exits with 1 for a mistake in either file, and names the line. It exits with 2 for a wrong
 command line or a file that can't be read or isn't UTF-8, and with 3 if the report couldn't be
-written. Ten million submissions take about 13 seconds and 750 MB, or 1.2 GB if all are unmetered.
+written. If a file isn't UTF-8, it names the line of the first bad byte. Ten million submissions
+take about 13 seconds and 750 MB, or 1.2 GB if all are unmetered.
 
 ## The rules
 Each line is a class, and the first whose filter a submission passes is the one that's charged.
@@ -78,9 +79,12 @@ A replay only stops early if a row can't be read, or an admission would come aft
 Then no report is printed. It never starts unless the filters have been checked. A filter with
 an empty text in it never gets as far as a report.
 
-The proofs begin at the classes and the columns as they were read, and end at the lists that the
-report is printed from. They take the CSV library's claims about a text's rows as given, and whether
-a submission passes a filter is the filter library's answer.
+A file's bytes are taken as text, unchanged, if and only if they're UTF-8. Otherwise the line that's
+found is the first with a bad byte.
+
+The other proofs begin at the classes and the columns as they were read, and end at the lists that
+the report is printed from. They take the CSV library's claims about a text's rows as given, and
+whether a submission passes a filter is the filter library's answer.
 
 ## What's only tested
 - Reading the two files, the rules and the trace's header, and checking the filters against its
@@ -88,6 +92,7 @@ a submission passes a filter is the filter library's answer.
 - Which rows count as mistakes, and which line each row is on.
 - That filters mean what this page says.
 - Printing the report, with its counts, its waits and the fields of unmetered submissions.
+- Printing the messages, with their files and lines.
 
 The tests draw rules and traces, with filters on every kind of column and with empty cells. They
 compare replays with two models in [src/model.tests](src/model.tests). One steps a nanosecond at a

@@ -48,12 +48,20 @@ fn replay_texts(rules_text: Str, trace_text: Str) -> Replay {
   replay.run(all, edit recorded) catch e { fail Failure.bad_trace(e) }
 }
 
+data Contents { name: Text, bytes: List<u8> }
+
 // Reads standard input if there's no path.
-fn read_text(path: Path?) -> Text {
+fn read_file(path: Path?) -> Contents {
   reader = io.reader_or_stdin(path) catch e { fail Failure.read_failed("{e}") }
   name = copy reader.name
   bytes = reader.read_all() catch e { fail Failure.read_failed("{e}") }
-  bytes.into_text() else fail Failure.read_failed("{name} isn't UTF-8 text")
+  Contents { name, bytes }
+}
+
+fn Contents.text(self) -> Str {
+  input.decode(@bytes) catch e {
+    fail Failure.read_failed("{@name} isn't UTF-8 text, first on line {e.line}")
+  }
 }
 
 fn run(options: Options) {
@@ -62,7 +70,8 @@ fn run(options: Options) {
     last replay_texts returned whole and identical(whole, reported)
   }
 
-  finished = replay_texts(read_text(options.rules.path()), read_text(options.trace.path()))
+  finished =
+    replay_texts(read_file(options.rules.path()).text(), read_file(options.trace.path()).text())
   detail: report.Detail = if options.summary { :summary } else { :full }
   io.with_stdout(add => report.write(finished, detail, line => add("{line}\n"))) catch e {
     fail Failure.write_failed("the report is incomplete: {e}")
