@@ -121,6 +121,15 @@ test "a mistake in either file names its line, and prints no report" with scenar
   })
 }
 
+test "a message about a column with no name says so" with scenarios {
+  with_tool(() => {
+    write_file("rules", "all rate=1 burst=1 where true\n")
+    expect run_command("rules -", input: "time_ns,opcode,bytes,,\n0,write,4096,,\n")
+      == refusal(1, "line 1 of the trace: two columns have no name")
+    expect run_command("rules -", input: "time_ns,opcode,bytes,\n0,write,4096,\n").exit_code == 0
+  })
+}
+
 const half_tagged = "time_ns,opcode,bytes,tenant\n"
   + "0,write,4096,db\n0,flush,0,\n0,write,4096,\"\"\n0,write,4096,db\n"
 
