@@ -51,6 +51,30 @@ test "a bad row is refused, with its line" {
   expect mistake(header + "1, \"2\"") == "3: an unquoted cell contains a quote"
 }
 
+// Every way to write no name, beside a heading that has one.
+table Heading  | text: Str | is_named: Bool | is_number: Bool {
+  empty        | ""        | false          | false
+  spaces       | " \t"     | false          | false
+  quoted       | `" "`     | false          | false
+  suffix_alone | " :int"   | false          | true
+  named        | "cpu"     | true           | false
+  named_number | "cpu:int" | true           | true
+}
+
+test "a mistake names its column, or says that it has no name" {
+  first = each(Heading.all)
+  second = each(Heading.all)
+  found = mistake("time_ns,{first.text},bytes,{second.text}\n0,x,0,1\n")
+  not_a_number = `must be a 64-bit whole number, not "x"`
+  expect found == match (first.is_named, second.is_named) {
+    (true, true) => "1: two columns are called cpu"
+    (false, false) => "1: two columns have no name"
+    _ if not first.is_number => "none"
+    (true, false) => "2: cpu {not_a_number}"
+    (false, true) => "2: the column with no name {not_a_number}"
+  }
+}
+
 type Few = Int where 0 <= it <= 3
 data Layout { blank_lines_above: Few, breaks_in_cell: Few, ends_with_crlf: Bool }
 
