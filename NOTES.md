@@ -50,6 +50,7 @@
 - A filter that names a column that the trace lacks, compares a number with a text, or has an empty
   text anywhere, is a mistake in the rules, even if no submission would reach it. If a comparison has
   an empty text and another mistake, as `bytes = ""` does, the other one is reported.
+- One column may have no name, but not two. A heading of only spaces, or only `:int`, has no name.
 - Spaces around a trace's cells are dropped. An empty cell fails every comparison but `= null`, and
   so it passes a negated one, such as `!= 3`.
 - In a quoted cell, spaces inside the quotes are dropped too.

@@ -87,15 +87,20 @@ spec fn is_cell(value: filters.Value, kind: Kind, cell: [u8]) -> Bool {
 pub fn Trace.open(text: Str) -> Trace {
   claim if succeeds { result.rows_left() == rows_of(text) }
 
-  reader = csv.named_reader(text, ',') catch e { fail bad_csv(e) }
+  reader = csv.named_reader(text, ',') catch e {
+    // The library takes a heading such as " " or ":int" for a name.
+    if e.kind is :duplicate_column and not repeats_a_name(text) {
+      fail duplicate_column("", e.line)
+    }
+
+    fail bad_csv(e)
+  }
+
   proof csv.table_splits_at_first_record(reader.names, csv.without_bom(text, true), ',')
   var columns = Columns()
   for heading in reader.names {
     (name, kind) = parse_heading(heading.trim())
-    if columns.has(name) {
-      fail BadLine { line: reader.line, message: "two columns are called {name}" }
-    }
-
+    if columns.has(name) { fail duplicate_column(name, reader.line) }
     columns[name] = kind
   }
 
@@ -111,6 +116,14 @@ pub fn Trace.open(text: Str) -> Trace {
 fn parse_heading(heading: Str) -> (Str, Kind) {
   if heading.strip_suffix(number_suffix) is some(name) { return (name, :number) }
   (heading, if number_columns.has(heading) { :number } else { :text })
+}
+
+// Whether the trace's header has the same heading twice, leaving out those with no name.
+fn repeats_a_name(text: Str) -> Bool {
+  var reader = csv.reader(text, ',')
+  _ = reader.next() catch e { fail bad_csv(e) }
+  named = reader.row.filter(heading => not parse_heading(heading.trim()).0.is_empty())
+  Set.of(named).size < named.size
 }
 
 // Returns none at the end of the trace.
@@ -137,8 +150,7 @@ pub fn Trace.next(edit self) -> Submission? {
 
     cell = @reader.row[position].trim()
     position += 1
-    fields[name] = parse_cell(cell, kind)
-      else fail BadLine { line, message: "{name} must be a 64-bit whole number, not \"{cell}\"" }
+    fields[name] = parse_cell(cell, kind) else fail bad_number(name, cell, line)
   }
 
   arrival = required_amount(fields, time_column, line)
@@ -159,6 +171,16 @@ fn required_amount(fields: filters.Record, name: Str, line: Size) -> Int {
 
   if fields.get(name) is some(:int(amount)) and amount >= 0 { return amount }
   fail BadLine { line, message: "{name} can't be empty or negative" }
+}
+
+fn duplicate_column(name: Str, line: Size) -> BadLine {
+  clash = if name.is_empty() { "have no name" } else { "are called {name}" }
+  BadLine { line, message: "two columns {clash}" }
+}
+
+fn bad_number(name: Str, cell: Str, line: Size) -> BadLine {
+  column = if name.is_empty() { "the column with no name" } else { name }
+  BadLine { line, message: "{column} must be a 64-bit whole number, not \"{cell}\"" }
 }
 
 fn bad_csv(error: csv.ParseError) -> BadLine {

@@ -35,6 +35,8 @@ test "a bad header is refused" {
   expect mistake("") == "1: the header has no time_ns column"
   expect mistake("time_ns,opcode\n") == "1: the header has no bytes column"
   expect mistake("time_ns,bytes,cpu,cpu:int\n") == "1: two columns are called cpu"
+  expect mistake("time_ns,bytes,cpu,cpu,,\n") == "1: two columns have the same name"
+  expect mistake("\u{feff}\ntime_ns, bytes, , \n") == "2: two columns have no name"
 }
 
 test "a bad row is refused, with its line" {
@@ -67,6 +69,7 @@ test "a mistake names its column, or says that it has no name" {
   found = mistake("time_ns,{first.text},bytes,{second.text}\n0,x,0,1\n")
   not_a_number = `must be a 64-bit whole number, not "x"`
   expect found == match (first.is_named, second.is_named) {
+    (true, true) if first == second => "1: two columns have the same name"
     (true, true) => "1: two columns are called cpu"
     (false, false) => "1: two columns have no name"
     _ if not first.is_number => "none"
