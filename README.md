@@ -40,6 +40,10 @@ Blank lines, and lines that begin with `#`, are skipped.
   bucket starts full.
 - A submission costs one token, or with `cost=bytes` one for each byte. One that costs more than the
   burst could never be paid for, so it's refused, and holds up nobody.
+- The clock ticks in whole nanoseconds, as the kernel's will, and each admission is rounded up to
+  one. When each submission costs the whole burst, the rounding can add up along a queue, by under
+  1 ns for each. With `rate=3 burst=1`, the last of four that arrive together waits
+  1,000,000,002 ns.
 - A filter compares the trace's columns with `=`, `!=`, `<`, `<=`, `>`, `>=` and `in (1, 2)`. Text
   goes in quotes, and also has `contains`, `starts_with` and `like`, which alone ignore the case of
   A to Z. In a `like`, `%` is any run of characters and `_` is one. Join them with `and`, `or`,
@@ -56,6 +60,9 @@ It's CSV with a header, and a row for each submission.
 `time_ns` is the arrival time in nanoseconds. It and `bytes` are required, and can't be negative.
 Filters can use any other columns that you add. `priority` holds whole numbers, and the rest hold
 text unless their heading ends in `:int`, as in `sector:int`. Match an empty cell with `= null`.
+
+A trace that isn't strict CSV in UTF-8 is refused, and never repaired. That includes a space outside
+a quoted cell, as in `1, "x"`, two columns with no name, and a single byte that isn't UTF-8.
 
 ## What's proved
 For any trace that's replayed to its end, with any rates, bursts and times:

@@ -67,6 +67,30 @@ test "a rule that only refused has still matched" with scenarios {
   })
 }
 
+test "rounding up to whole nanoseconds adds up if each one costs the whole burst" with scenarios {
+  expected = """
+    class  admitted  refused  worst_wait_ns  worst_line
+    all           4        0     1000000002           5
+
+    Admitted by all:
+      line  arrival_ns  admitted_ns     wait_ns
+         2           0            0           0
+         3           0    333333334   333333334
+         4           0    666666668   666666668
+         5           0   1000000002  1000000002
+
+    Submissions that passed unmetered: 0
+
+    Rules that never matched: 0
+
+    """
+  with_tool(() => {
+    write_file("rules", "all rate=3 burst=1 where true\n")
+    rows = "time_ns,opcode,bytes,tenant\n" + "0,read,512,db\n".repeat(4)
+    expect run_command("rules -", input: rows) == CommandResult { stdout: expected }
+  })
+}
+
 test "time that goes backward within a class is pointed out" with scenarios {
   with_tool(() => {
     write_file("rules", "a rate=1 burst=9 where bytes = 1\nb rate=1 burst=9 where true")
