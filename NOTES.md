@@ -4,7 +4,10 @@
 None.
 
 ## Rules that must always hold
-1. A submission is charged only to the first class, in rule order, whose filter it passes, or to none.
+A rule is one class, or with `per=` a class for each combination of values. What's said of a class
+here holds for both kinds.
+
+1. A submission is charged only to one class of the first rule whose filter it passes, or to none.
 2. A bucket never holds more tokens than its burst, or fewer than zero.
 3. A submission is never admitted before its arrival time.
 4. Submissions of one class leave in their trace order.
@@ -14,11 +17,15 @@ None.
 8. A rule is listed as never matched if and only if it was no submission's first match.
 9. A filter with an empty text in it never gets as far as a report.
 10. When a file is refused as not UTF-8, the line that's named is the first with a bad byte.
+11. Two submissions share a bucket if and only if they have the same first match and are equal in
+    each of its `per=` columns.
+12. No class's waits depend on another class's submissions.
+13. The rows under a rule add up to that rule's row, with or without `--top`.
 
 ## Other rules
-- A submission costs one token, or one for each byte if its class says `cost=bytes`.
+- A submission costs one token, or one for each byte if its rule says `cost=bytes`.
 - One that costs more than its class's burst is refused, and listed under that class. It takes no
-  tokens, holds up nobody, and isn't offered to a later class.
+  tokens, holds up nobody, and isn't offered to a later rule.
 - A trace's timestamps may go backward, and it isn't sorted. A submission still leaves after those
   above it in its class, and that counts toward its wait. The report has a note for each class in
   which that happens to an admitted one.
@@ -39,7 +46,7 @@ None.
   a mistake.
 - In the message about a bad byte, lines count from 1 and each LF ends one, even inside a quoted
   cell. A character that's cut short is bad on the line where it begins.
-- Two classes can't have the same name. A name is one word, with no `=`.
+- Two rules can't have the same name. A name is one word, with no `=`.
 - A filter that names a column that the trace lacks, compares a number with a text, or has an empty
   text anywhere, is a mistake in the rules, even if no submission would reach it. If a comparison
   has an empty text and another mistake, as `bytes = ""` does, the other one is reported.
@@ -51,4 +58,14 @@ None.
   A column's name is in backticks if it has a space, an `=`, a quote or a backtick.
 - Numbers go up to 2^63 - 1. An admission later than that many nanoseconds is a mistake in the
   trace.
+- `per=` can name any column that has no space or comma in its name, even `time_ns` or `bytes`. The
+  name is taken as it's written, so backticks don't quote it, and the column with no name is out.
+- It's a mistake in the rules if `per=` is given twice, or a name in it is empty, repeated or not in
+  the trace, even if no submission would reach the rule. That's reported before the filter's columns
+  are checked.
+- A class's name has its values as the unmetered list writes them, and `null` for an empty cell.
+  Control characters are replaced there too, so two classes that differ only in those look alike.
+- A `per=` rule has no lists or note of its own. Its classes have theirs, in the table's order, even
+  those that `--top` folds away.
+- A `per=` rule that was no submission's first match has no classes, and so no rows under it.
 - The first mistake ends the run, and no report is printed.
