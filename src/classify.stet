@@ -1,44 +1,44 @@
-// Decides which class a submission belongs to.
+// Decides which rule a submission belongs to.
 import filters { Comparison, Filter, Operand }
-import ./classes { Class }
+import ./rules as rules { Rule }
 import ./input { BadLine }
 import ./submissions { Columns, Kind, Submission }
 
-// Whether the class at `chosen` is the first whose filter the submission passes. If `chosen` is
+// Whether the rule at `chosen` is the first whose filter the submission passes. If `chosen` is
 // none, whether it passes no filter at all.
-pub spec fn is_first_match(classes: [Class], submission: Submission, chosen: Size?) -> Bool {
+pub spec fn is_first_match(rules: [Rule], submission: Submission, chosen: Size?) -> Bool {
   if chosen is some(first) {
-    first < classes.size
-      and classes[first].filter.matches(submission.fields) == some(true)
-      and every i in 0..first { classes[i].filter.matches(submission.fields) == some(false) }
+    first < rules.size
+      and rules[first].filter.matches(submission.fields) == some(true)
+      and every i in 0..first { rules[i].filter.matches(submission.fields) == some(false) }
   } else {
-    every class in classes { class.filter.matches(submission.fields) == some(false) }
+    every rule in rules { rule.filter.matches(submission.fields) == some(false) }
   }
 }
 
-pub spec fn is_match(class: Class, submission: Submission) -> Bool {
-  class.filter.matches(submission.fields) == some(true)
+pub spec fn is_match(rule: Rule, submission: Submission) -> Bool {
+  rule.filter.matches(submission.fields) == some(true)
 }
 
-// The position of the submission's class, or none if it has none.
-pub spec fn class_of(classes: [Class], submission: Submission) -> Int? {
-  classes.find_where(class => is_match(class, submission))
+// The position of the submission's rule, or none if it has none.
+pub spec fn rule_of(rules: [Rule], submission: Submission) -> Int? {
+  rules.find_where(rule => is_match(rule, submission))
 }
 
-// The classes must have passed `check` for this submission's trace.
-pub fn first_match(classes: [Class], submission: Submission) -> Size? {
-  claim is_first_match(classes, submission, result)
-  claim result == class_of(classes, submission)
+// The rules must have passed `check` for this submission's trace.
+pub fn first_match(rules: [Rule], submission: Submission) -> Size? {
+  claim is_first_match(rules, submission, result)
+  claim result == rule_of(rules, submission)
 
-  for position, class in classes {
-    if passes(class, submission) { return position }
+  for position, rule in rules {
+    if passes(rule, submission) { return position }
   }
 
   none
 }
 
-pub fn passes(class: Class, submission: Submission) -> Bool {
-  class.filter.matches(submission.fields)
+pub fn passes(rule: Rule, submission: Submission) -> Bool {
+  rule.filter.matches(submission.fields)
     else panic("the filter was checked against the trace's columns")
 }
 
@@ -57,11 +57,11 @@ pub spec fn has_empty_text(filter: Filter) -> Bool {
 // Fails if a filter names a column that the trace lacks, compares a number with a text, or has an
 // empty text. This looks at every part of every filter, so a mistake is found even if no submission
 // would reach it.
-pub fn check(classes: [Class], columns: Columns) {
-  for class in classes {
-    check_filter(class.filter, columns, class.line)
-    if class.filter.paths() is none {
-      fail BadLine { line: class.line, message: "the filter is nested too deeply" }
+pub fn check(rules: [Rule], columns: Columns) {
+  for rule in rules {
+    check_filter(rule.filter, columns, rule.line)
+    if rule.filter.paths() is none {
+      fail BadLine { line: rule.line, message: "the filter is nested too deeply" }
     }
   }
 }

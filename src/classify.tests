@@ -1,12 +1,12 @@
-import ./classes
+import ./rules as rules
 import ./submissions { Trace }
 
 const header = "time_ns,opcode,bytes,priority,tenant\n"
 
-fn classes_for(filter_texts: [Str]) -> List<Class> {
-  var rules = ""
-  for i, filter in filter_texts { rules.add("c{i} rate=1 burst=1 where {filter}\n") }
-  all = classes.parse(rules)
+fn rules_for(filter_texts: [Str]) -> List<Rule> {
+  var text = ""
+  for i, filter in filter_texts { text.add("c{i} rate=1 burst=1 where {filter}\n") }
+  all = rules.parse(text)
   check(all, Trace.open(header).columns)
   all
 }
@@ -18,12 +18,12 @@ fn submission_of(row: Str) -> Submission {
 }
 
 fn mistake(filter: Str) -> Text {
-  _ = classes_for(["true", filter]) catch e { return "{e.line}: {e.message}" }
+  _ = rules_for(["true", filter]) catch e { return "{e.line}: {e.message}" }
   "none"
 }
 
 test "the first filter that passes decides" {
-  all = classes_for(["opcode = 'write' and bytes >= 4096", "tenant in ('a', 'b')", "priority < 2"])
+  all = rules_for(["opcode = 'write' and bytes >= 4096", "tenant in ('a', 'b')", "priority < 2"])
   expect first_match(all, submission_of("0,write,4096,0,a")) == 0
   expect first_match(all, submission_of("0,write,4095,0,a")) == 1
   expect first_match(all, submission_of("0,WRITE,4096,1,c")) == 2
@@ -32,16 +32,16 @@ test "the first filter that passes decides" {
 }
 
 test "an empty cell equals null, and nothing else" {
-  all = classes_for(["priority < 9 or priority >= 9 or tenant like '%'", "priority = null"])
+  all = rules_for(["priority < 9 or priority >= 9 or tenant like '%'", "priority = null"])
   expect first_match(all, submission_of("0,flush,0,,")) == 1
 }
 
 test "an empty cell passes a negated comparison" {
-  expect first_match(classes_for(["tenant != ' '"]), submission_of("0,flush,0,,")) == 0
+  expect first_match(rules_for(["tenant != ' '"]), submission_of("0,flush,0,,")) == 0
 }
 
 test "only the case of ASCII letters is ignored" {
-  all = classes_for(["tenant contains 'écho'", "tenant like '_CH%'"])
+  all = rules_for(["tenant contains 'écho'", "tenant like '_CH%'"])
   expect first_match(all, submission_of("0,read,0,0,Écho")) == 1
 }
 
@@ -88,7 +88,7 @@ test "any comparison that's accepted has an answer for every row" {
   }
 
   for filter in filter_texts {
-    all = classes_for([filter]) catch _ { continue }
+    all = rules_for([filter]) catch _ { continue }
     accepted += 1
     for row in rows { expect all[0].filter.matches(row.fields) is not none }
   }
@@ -99,7 +99,7 @@ test "any comparison that's accepted has an answer for every row" {
 test "a filter of any depth is either refused or has an answer" {
   depth = each(1, 10, 20, 30, 31, 32, 33, 50, 64, 65, 100, 10_000)
   opening = each("not (bytes = 1 and ", "(bytes = 2 or bytes = 1 and not ")
-  all = classes_for([opening.repeat(depth) + "bytes = 1" + ")".repeat(depth)]) catch e {
+  all = rules_for([opening.repeat(depth) + "bytes = 1" + ")".repeat(depth)]) catch e {
     expect depth > 10 and e.message.contains("deep")
     return
   }

@@ -4,7 +4,7 @@
 import cli
 import io
 import system
-import ./classes
+import ./rules as rules
 import ./classify
 import ./input { BadLine }
 import ./replay { Replay }
@@ -25,10 +25,10 @@ Options is cli.Cli {
 type Failure = bad_rules(BadLine) | bad_trace(BadLine) | read_failed(Text) | write_failed(Text)
 
 fn replay_texts(rules_text: Str, trace_text: Str) -> Replay {
-  // Every row of the trace is replayed, against the classes that the rules were read as.
+  // Every row of the trace is replayed, against the rules as they were read.
   claim if succeeds {
     result.is_replay_of(
-      classes.parse(rules_text),
+      rules.parse(rules_text),
       Trace.open(trace_text).columns,
       rows_of(trace_text),
     )
@@ -36,13 +36,13 @@ fn replay_texts(rules_text: Str, trace_text: Str) -> Replay {
 
   // A filter with an empty text in it never gets as far as a report.
   claim if succeeds {
-    every class in result.classes { not classify.has_empty_text(class.filter) }
+    every rule in result.rules { not classify.has_empty_text(rule.filter) }
   }
 
   // A replay would panic at a filter that doesn't fit the trace, so the check comes first.
   claim before replay.run(replayed, _) { classify.check(replayed, _) returned _ }
 
-  all = classes.parse(rules_text) catch e { fail Failure.bad_rules(e) }
+  all = rules.parse(rules_text) catch e { fail Failure.bad_rules(e) }
   var recorded = Trace.open(trace_text) catch e { fail Failure.bad_trace(e) }
   classify.check(all, recorded.columns) catch e { fail Failure.bad_rules(e) }
   replay.run(all, edit recorded) catch e { fail Failure.bad_trace(e) }

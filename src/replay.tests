@@ -1,9 +1,9 @@
-import ./classes
-import ./model { Row, Rule }
+import ./rules as classes
+import ./model { Row }
 
-fn replayed_texts(rules: Str, text: Str) -> Replay {
+fn replayed_texts(rules_text: Str, text: Str) -> Replay {
   var recorded = Trace.open(text)
-  run(classes.parse(rules), edit recorded)
+  run(classes.parse(rules_text), edit recorded)
 }
 
 fn replayed(rules: Str, rows: Str) -> Replay {
@@ -49,7 +49,7 @@ test "a wait past the end of the clock names its line" {
 }
 
 test "a replay agrees with the model that steps through time" (
-  drawn_rules: List<Rule>,
+  drawn_rules: List<model.Rule>,
   drawn_rows: List<Row>,
 ) {
   rules = drawn_rules.map(rule => rule.small())
@@ -77,7 +77,7 @@ test "a replay agrees with the model that steps through time" (
   expect replay.unmetered.map(each => Int(each.line)) == left.map(each => each.0)
 }
 
-fn expect_as_modeled(rules: [Rule], rows: [Row]) {
+fn expect_as_modeled(rules: [model.Rule], rows: [Row]) {
   rules_text = model.rules_text(rules)
   trace_text = model.trace_text(rows)
   entries = model.entries(rules, rows) catch late {
@@ -92,11 +92,11 @@ fn expect_as_modeled(rules: [Rule], rows: [Row]) {
   }
 }
 
-test "a replay agrees with the model for any numbers" (rules: List<Rule>, rows: List<Row>) {
+test "a replay agrees with the model for any numbers" (rules: List<model.Rule>, rows: List<Row>) {
   expect_as_modeled(rules, rows)
 }
 
 // Drawn filters share the rows out, so it takes one class to make a long queue.
-test "a long queue agrees with the model for any numbers" (rule: Rule, rows: List<Row>) {
-  expect_as_modeled([Rule { ..rule, condition: :anything }], rows)
+test "a long queue agrees with the model for any numbers" (rule: model.Rule, rows: List<Row>) {
+  expect_as_modeled([model.Rule { ..rule, condition: :anything }], rows)
 }

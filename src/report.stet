@@ -1,7 +1,7 @@
 // Writes a finished replay as text for a terminal.
 import printf
 import unicode
-import ./classes { Class }
+import ./rules { Rule }
 import ./meter { Admission, Meter }
 import ./replay { Replay, Unmatched }
 
@@ -11,16 +11,16 @@ pub type Detail = summary | full
 // Passes the report to `print` a line at a time, since it may have millions of them.
 pub fn write<E>(replay: Replay, detail: Detail, print: fn(Str) fails E) {
   for line in class_table(replay).lines() { print(line) }
-  for i, class in replay.classes {
+  for i, rule in replay.rules {
     charge = replay.meters[i].first_out_of_order() else continue
     print(
-      "Note: time goes backward in {safe(class.name)}, first on trace line {charge.line}."
+      "Note: time goes backward in {safe(rule.name)}, first on trace line {charge.line}."
         + " Its submissions still leave in trace order."
     )
   }
 
   if detail is :full {
-    for i, class in replay.classes { write_class(class, replay.meters[i], print) }
+    for i, rule in replay.rules { write_class(rule, replay.meters[i], print) }
   }
 
   print("")
@@ -34,16 +34,16 @@ pub fn write<E>(replay: Replay, detail: Detail, print: fn(Str) fails E) {
   unmatched = replay.never_matched()
   print("")
   print("Rules that never matched: {unmatched.size}")
-  for rule in unmatched { print("  {describe_unmatched(rule, replay.classes)}") }
+  for rule in unmatched { print("  {describe_unmatched(rule, replay.rules)}") }
 }
 
 fn class_table(replay: Replay) -> Text {
   var rows: List<List<Text>> = [["class", "admitted", "refused", "worst_wait_ns", "worst_line"]]
-  for i, class in replay.classes {
+  for i, rule in replay.rules {
     meter = replay.meters[i]
     worst = meter.worst()
     rows.push([
-      class.name,
+      rule.name,
       "{meter.admitted.size}",
       "{meter.refused.size}",
       worst.map(admission => "{admission.wait()}") else "-",
@@ -54,16 +54,16 @@ fn class_table(replay: Replay) -> Text {
   unicode.format_table(rows, [:left, :right, :right, :right, :right])
 }
 
-fn write_class<E>(class: Class, meter: Meter, print: fn(Str) fails E) {
+fn write_class<E>(rule: Rule, meter: Meter, print: fn(Str) fails E) {
   if not meter.admitted.is_empty() {
     print("")
-    print("Admitted by {safe(class.name)}:")
+    print("Admitted by {safe(rule.name)}:")
     write_waits(meter.admitted, print)
   }
 
   if not meter.refused.is_empty() {
     print("")
-    print("Refused by {safe(class.name)}, as larger than its burst of {class.limit.burst}:")
+    print("Refused by {safe(rule.name)}, as larger than its burst of {rule.limit.burst}:")
     for charge in meter.refused {
       print("  line {charge.line}, at {charge.arrival} ns: bytes={charge.cost}")
     }
@@ -96,15 +96,15 @@ fn padded_row(cells: [Text], widths: [Int]) -> Text {
   row
 }
 
-fn describe_unmatched(rule: Unmatched, classes: [Class]) -> Text {
-  reason = if rule.shadow is some(shadow) {
-    "shadowed, as when {classes[shadow.taken_by].name} took trace line {shadow.line}"
+fn describe_unmatched(unmatched: Unmatched, rules: [Rule]) -> Text {
+  reason = if unmatched.shadow is some(shadow) {
+    "shadowed, as when {rules[shadow.taken_by].name} took trace line {shadow.line}"
   } else {
     "no submission passes its filter"
   }
 
-  class = classes[rule.position]
-  safe("{class.name} (rules line {class.line}): {reason}")
+  rule = rules[unmatched.position]
+  safe("{rule.name} (rules line {rule.line}): {reason}")
 }
 
 // Text from either file mustn't be able to add a line to the report, or control the terminal.

@@ -1,48 +1,47 @@
 // Lemmas for the claims in replay.stet.
 part of replay
 
-// One more submission is one more charge to its class, and none to any other.
-proof fn charges_grow(classes: [Class], done: [Submission], next: Submission) {
-  claim every i in 0..classes.size {
-    if class_of(classes, next) == i {
-      charges(classes, i, done + [next])
-        == charges(classes, i, done) + [charge_for(classes, i, next)]
+// One more submission is one more charge to its rule, and none to any other.
+proof fn charges_grow(rules: [Rule], done: [Submission], next: Submission) {
+  claim every i in 0..rules.size {
+    if rule_of(rules, next) == i {
+      charges(rules, i, done + [next]) == charges(rules, i, done) + [charge_for(rules, i, next)]
     } else {
-      charges(classes, i, done + [next]) == charges(classes, i, done)
+      charges(rules, i, done + [next]) == charges(rules, i, done)
     }
   }
 }
 
-// A submission that doesn't pass a class's filter is no loss to it.
+// A submission that doesn't pass a rule's filter is no loss to it.
 proof fn losses_grow(replay: Replay, next: Submission) {
-  claim every i in 0..replay.classes.size {
-    if replay.meters[i].is_unused() and not is_match(replay.classes[i], next) {
-      is_first_loss(replay.classes, i, replay.submitted + [next], replay.shadows.get(i))
+  claim every i in 0..replay.rules.size {
+    if replay.meters[i].is_unused() and not is_match(replay.rules[i], next) {
+      is_first_loss(replay.rules, i, replay.submitted + [next], replay.shadows.get(i))
     }
   }
 }
 
-// One that an earlier class takes is its first loss, unless it has had one.
+// One that an earlier rule takes is its first loss, unless it has had one.
 proof fn losses_are_noted(
   replay: Replay,
   next: Submission,
   taken_by: Int,
   shadows: Map<Size, Shadow>,
 ) {
-  require class_of(replay.classes, next) == taken_by
+  require rule_of(replay.rules, next) == taken_by
 
-  claim every i in 0..replay.classes.size {
+  claim every i in 0..replay.rules.size {
     is_later = i > taken_by and replay.meters[i].is_unused()
     if is_later
-        and is_noted(replay.classes[i], next, taken_by, replay.shadows.get(i), shadows.get(i)) {
-      is_first_loss(replay.classes, i, replay.submitted + [next], shadows.get(i))
+        and is_noted(replay.rules[i], next, taken_by, replay.shadows.get(i), shadows.get(i)) {
+      is_first_loss(replay.rules, i, replay.submitted + [next], shadows.get(i))
     }
   }
 }
 
 proof fn unused_means_unmatched(replay: Replay) {
-  claim every i in 0..replay.classes.size {
-    replay.meters[i].is_unused() == not is_matched(replay.classes, i, replay.submitted)
+  claim every i in 0..replay.rules.size {
+    replay.meters[i].is_unused() == not is_matched(replay.rules, i, replay.submitted)
   }
 }
 
@@ -54,14 +53,14 @@ proof fn filter_keeps_order<T: Exact>(items: [T], key: fn(T) -> Int, is_kept: fn
   if items.size > 0 { filter_keeps_order(items[..items.size - 1], key, is_kept) }
 }
 
-proof fn admissions_keep_order(meter: Meter, classes: [Class], class: Int, all: [Submission]) {
-  require meter.was_offered(charges(classes, class, all))
+proof fn admissions_keep_order(meter: Meter, rules: [Rule], rule: Int, all: [Submission]) {
+  require meter.was_offered(charges(rules, rule, all))
   require is_in_order(all, submission => submission.line)
 
   claim is_in_order(meter.admitted, admission => admission.charge.line)
 
-  offered = charges(classes, class, all)
-  filter_keeps_order(all, each => each.line, each => class_of(classes, each) == class)
+  offered = charges(rules, rule, all)
+  filter_keeps_order(all, each => each.line, each => rule_of(rules, each) == rule)
   filter_keeps_order(offered, each => each.line, each => each.cost <= meter.bucket.limit.burst)
 }
 

@@ -1,4 +1,4 @@
-// Reads the rules file, which has a line for each class:
+// Reads the rules file, which has a line for each rule:
 //
 //   NAME rate=N burst=N [cost=ops|bytes] where FILTER
 import filters
@@ -10,7 +10,7 @@ import ./input { BadLine }
 pub type Cost = ops | bytes
 
 // `line` is the rule's line in its file.
-pub data Class { line: Size, name: Text, limit: Limit, cost: Cost, filter: filters.Filter }
+pub data Rule { line: Size, name: Text, limit: Limit, cost: Cost, filter: filters.Filter }
 
 const spaces = ascii_set(" \t")
 const setting_names: List<Text> = ["rate", "burst", "cost"]
@@ -18,32 +18,32 @@ const setting_names: List<Text> = ["rate", "burst", "cost"]
 // An editor may start a new line at one of these, so a comment that has one could hide a rule.
 const other_line_endings: List<Text> = ["\r", "\u{b}", "\u{c}", "\u{85}", "\u{2028}", "\u{2029}"]
 
-// Returns the classes in rule order.
-pub fn parse(text: Str) -> List<Class> {
-  var classes = List<Class>(), lines_by_name = Map<Text, Size>()
+// Returns the rules in the file's order.
+pub fn parse(text: Str) -> List<Rule> {
+  var rules = List<Rule>(), lines_by_name = Map<Text, Size>()
   for index, untrimmed in text.trim_prefix("\u{feff}").lines() {
     line = index + 1
-    rule = untrimmed.trim()
-    if other_line_endings.any(ending => rule.contains(ending)) {
+    written = untrimmed.trim()
+    if other_line_endings.any(ending => written.contains(ending)) {
       fail BadLine { line, message: "a line has to end with LF or CR LF" }
     }
 
-    if rule.is_empty() or rule.starts_with("#") { continue }
+    if written.is_empty() or written.starts_with("#") { continue }
 
-    class = parse_rule(rule, line)
-    if lines_by_name.get(class.name) is some(earlier) {
-      fail BadLine { line, message: "line {earlier} already has a class called {class.name}" }
+    rule = parse_rule(written, line)
+    if lines_by_name.get(rule.name) is some(earlier) {
+      fail BadLine { line, message: "line {earlier} already has a class called {rule.name}" }
     }
 
-    lines_by_name[class.name] = line
-    classes.push(class)
+    lines_by_name[rule.name] = line
+    rules.push(rule)
   }
 
-  classes
+  rules
 }
 
-fn parse_rule(rule: Str, line: Size) -> Class {
-  var scanner = scan.new(rule)
+fn parse_rule(written: Str, line: Size) -> Rule {
+  var scanner = scan.new(written)
   name = next_word(edit scanner)
   if name.contains("=") {
     fail BadLine { line, message: "a rule begins with its class's name" }
@@ -54,11 +54,11 @@ fn parse_rule(rule: Str, line: Size) -> Class {
   burst = positive_setting(settings, "burst", line)
   cost = Cost.from_name(settings.get("cost") else "ops")
     else fail BadLine { line, message: "cost must be ops or bytes" }
-  filter = filters.parse(rule[scanner.offset()..].trim()) catch e {
+  filter = filters.parse(written[scanner.offset()..].trim()) catch e {
     fail BadLine { line, message: "in the filter, {e.public_message()}" }
   }
 
-  Class { line, name, limit: Limit { rate, burst }, cost, filter }
+  Rule { line, name, limit: Limit { rate, burst }, cost, filter }
 }
 
 // Reads each NAME=VALUE, and the `where` after them.

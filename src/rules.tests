@@ -9,7 +9,7 @@ test "rules keep their order and their lines" {
     "\u{feff}# limits\r\n\r\n  z rate=5 burst=2 where true\r\n"
       + "a\tcost=bytes  burst=7 rate=9\twhere tenant = 'where # rate=1'"
   )
-  expect all.map(class => (class.line, class.name, class.limit, class.cost))
+  expect all.map(rule => (rule.line, rule.name, rule.limit, rule.cost))
     == [(3, "z", Limit { rate: 5, burst: 2 }, :ops), (4, "a", Limit { rate: 9, burst: 7 }, :bytes)]
   expect all[1].filter == filters.compare("tenant", :equal, :text("where # rate=1"))
 }
@@ -17,8 +17,8 @@ test "rules keep their order and their lines" {
 test "a file may have no rules" { expect parse("# nothing yet\n").is_empty() }
 
 test "any rate and burst read back" (rate: Positive, burst: Positive, cost: Cost) {
-  class = parse("a rate={rate} burst={burst} cost={cost.name} where true")[0]
-  expect class.limit == Limit { rate, burst } and class.cost == cost
+  rule = parse("a rate={rate} burst={burst} cost={cost.name} where true")[0]
+  expect rule.limit == Limit { rate, burst } and rule.cost == cost
 }
 
 test "a bad rule is refused, with its line" {
@@ -85,5 +85,5 @@ test "every rule that's written is read, or else the file is refused" (
     return
   }
 
-  expect all.map(class => class.name) == written
+  expect all.map(rule => rule.name) == written
 }
