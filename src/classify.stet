@@ -54,11 +54,15 @@ pub spec fn has_empty_text(filter: Filter) -> Bool {
   }
 }
 
-// Fails if a filter names a column that the trace lacks, compares a number with a text, or has an
-// empty text. This looks at every part of every filter, so a mistake is found even if no submission
-// would reach it.
+// Fails if a rule names a column that the trace lacks, or its filter compares a number with a text
+// or has an empty text. This looks at every part of every rule, so a mistake is found even if no
+// submission would reach it.
 pub fn check(rules: [Rule], columns: Columns) {
   for rule in rules {
+    if rule.per.first_where(name => not columns.has(name)) is some(missing) {
+      fail BadLine { line: rule.line, message: "in per=, the trace has no {missing} column" }
+    }
+
     check_filter(rule.filter, columns, rule.line)
     if rule.filter.paths() is none {
       fail BadLine { line: rule.line, message: "the filter is nested too deeply" }

@@ -34,12 +34,17 @@ fn replay_texts(rules_text: Str, trace_text: Str) -> Replay {
     )
   }
 
+  // A `per=` with a column that the trace lacks never gets as far as a report.
+  claim if succeeds {
+    every rule in result.rules, name in rule.per { Trace.open(trace_text).columns.has(name) }
+  }
+
   // A filter with an empty text in it never gets as far as a report.
   claim if succeeds {
     every rule in result.rules { not classify.has_empty_text(rule.filter) }
   }
 
-  // A replay would panic at a filter that doesn't fit the trace, so the check comes first.
+  // A replay would panic at a rule that doesn't fit the trace, so the check comes first.
   claim before replay.run(replayed, _) { classify.check(replayed, _) returned _ }
 
   all = rules.parse(rules_text) catch e { fail Failure.bad_rules(e) }

@@ -324,6 +324,25 @@ test "damaged input doesn't hang or crash the program" (
   })
 }
 
+// ## A class for each value
+
+const two_tenants = "time_ns,opcode,bytes,tenant\n"
+  + "0,write,4096,web\n0,write,4096,db\n0,write,4096,db\n0,write,4096,db\n5,read,512,db\n"
+
+test "a per= column that the trace lacks is a mistake, even if nothing reaches it" with scenarios {
+  with_tool(() => {
+    write_file(
+      "rules",
+      "all rate=1 burst=1 where true\nrest rate=1 burst=1 per=tenant,cgroup where true\n",
+    )
+    expect run_command("rules -", input: two_tenants)
+      == refusal(1, "line 2 of the rules: in per=, the trace has no cgroup column")
+    write_file("rules", "all rate=1 burst=1 per=queue:int where true\n")
+    expect run_command("rules -", input: "time_ns,bytes,queue:int\n")
+      == refusal(1, "line 1 of the rules: in per=, the trace has no queue:int column")
+  })
+}
+
 // ## The printed report, on drawn input
 
 fn run_on(rules: [Rule], rows: [Row], options: Str = "") -> CommandResult {

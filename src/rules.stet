@@ -1,6 +1,6 @@
 // Reads the rules file, which has a line for each rule:
 //
-//   NAME rate=N burst=N [cost=ops|bytes] where FILTER
+//   NAME rate=N burst=N [cost=ops|bytes] [per=COLUMN,…] where FILTER
 import filters
 import scan
 import ./bucket { Limit, Positive }
@@ -9,11 +9,19 @@ import ./input { BadLine }
 // Whether a token pays for a whole submission, or for one of its bytes.
 pub type Cost = ops | bytes
 
-// `line` is the rule's line in its file.
-pub data Rule { line: Size, name: Text, limit: Limit, cost: Cost, filter: filters.Filter }
+// `line` is the rule's line in its file. The rule stands for a class for each combination of values
+// in the columns of `per`, and so for just one class if that's empty.
+pub data Rule {
+  line: Size,
+  name: Text,
+  limit: Limit,
+  cost: Cost,
+  per: List<Text>,
+  filter: filters.Filter,
+}
 
 const spaces = ascii_set(" \t")
-const setting_names: List<Text> = ["rate", "burst", "cost"]
+const setting_names: List<Text> = ["rate", "burst", "cost", "per"]
 
 // An editor may start a new line at one of these, so a comment that has one could hide a rule.
 const other_line_endings: List<Text> = ["\r", "\u{b}", "\u{c}", "\u{85}", "\u{2028}", "\u{2029}"]
@@ -54,11 +62,12 @@ fn parse_rule(written: Str, line: Size) -> Rule {
   burst = positive_setting(settings, "burst", line)
   cost = Cost.from_name(settings.get("cost") else "ops")
     else fail BadLine { line, message: "cost must be ops or bytes" }
+  per = per_setting(settings, line)
   filter = filters.parse(written[scanner.offset()..].trim()) catch e {
     fail BadLine { line, message: "in the filter, {e.public_message()}" }
   }
 
-  Rule { line, name, limit: Limit { rate, burst }, cost, filter }
+  Rule { line, name, limit: Limit { rate, burst }, cost, per, filter }
 }
 
 // Reads each NAME=VALUE, and the `where` after them.
@@ -76,7 +85,10 @@ fn parse_settings(edit scanner: scan.Scanner, line: Size) -> Map<Text, Text> {
       if settings.has(name) { fail BadLine { line, message: "{name} is given twice" } }
       settings[name] = given
     } else {
-      fail BadLine { line, message: "expected rate=N, burst=N, cost=… or `where`, not \"{word}\"" }
+      fail BadLine {
+        line,
+        message: "expected rate=N, burst=N, cost=…, per=… or `where`, not \"{word}\"",
+      }
     }
   }
 }
@@ -90,4 +102,19 @@ fn positive_setting(settings: Map<Text, Text>, name: Str, line: Size) -> Positiv
   text = settings.get(name) else fail BadLine { line, message: "{name}=N is missing" }
   if text.to_int() is some(number) and number >= 1 { return number }
   fail BadLine { line, message: "{name} must be a whole number from 1 to 2^63 - 1, not \"{text}\"" }
+}
+
+fn per_setting(settings: Map<Text, Text>, line: Size) -> List<Text> {
+  text = settings.get("per") else return []
+  var names = Set<Text>()
+  for name in text.split(',') {
+    if name.is_empty() {
+      fail BadLine { line, message: "a column's name is missing in per=" }
+    }
+
+    if names.has(name) { fail BadLine { line, message: "per= has {name} twice" } }
+    names.add(name)
+  }
+
+  names.keys()
 }

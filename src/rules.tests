@@ -29,12 +29,30 @@ test "a bad rule is refused, with its line" {
   expect mistake("a rate=1 burst=1 cost=sectors where true") == "1: cost must be ops or bytes"
   expect mistake("a rate=1 burst=1") == "1: a rule ends with `where` and a filter"
   expect mistake("a rate=1 burst=1 bytes=1")
-    == "1: expected rate=N, burst=N, cost=… or `where`, not \"bytes=1\""
+    == "1: expected rate=N, burst=N, cost=…, per=… or `where`, not \"bytes=1\""
   expect mistake("a rate=1 burst=1 where bytes =")
     == "1: in the filter, expected a name or a value at byte 7"
   expect mistake("a rate=1 burst=1 where").starts_with("1: in the filter, the filter is blank")
   expect mistake("a rate=1 burst=1 where true\na rate=2 burst=2 where false")
     == "2: line 1 already has a class called a"
+}
+
+test "per= goes anywhere among the settings, and keeps its columns' order" {
+  settings = each(
+    "per=tenant,a=b,cpu rate=1 burst=1",
+    "rate=1 per=tenant,a=b,cpu burst=1",
+    "rate=1 burst=1 cost=ops per=tenant,a=b,cpu",
+  )
+  expect parse("a {settings} where true")[0].per == ["tenant", "a=b", "cpu"]
+  expect parse("a rate=1 burst=1 where true")[0].per.is_empty()
+}
+
+test "per= is given once, with no empty or repeated name" {
+  expect mistake("\na per=x rate=1 burst=1 per=y where true") == "2: per is given twice"
+  expect mistake("a rate=1 burst=1 per={each("", ",", "x,", ",x", "x,,y")} where true")
+    == "1: a column's name is missing in per="
+  expect mistake("a rate=1 burst=1 per=x,y,x where true") == "1: per= has x twice"
+  expect mistake("a rate=1 burst=1 per=x,X where true") == "none"
 }
 
 test "a rate or a burst is a positive whole number" {
