@@ -19,6 +19,9 @@ pub type Columns = Map<Text, Kind>
 // `fields` has a value for every column, including the time and the bytes.
 pub data Submission { line: Size, arrival: Nanoseconds, bytes: Tokens, fields: filters.Record }
 
+// A field's value, in a form that can be a Map's key.
+pub type Cell = empty | number(Int) | text(Text)
+
 // Returns the fields other than the time, as in `opcode="read" bytes=512`, without the empty ones.
 pub fn Submission.describe(self) -> Text {
   var parts = List<Text>()

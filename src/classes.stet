@@ -1,0 +1,83 @@
+// The classes that one rule stands for, each with a meter of its own.
+import ./bucket { Bucket, Limit }
+import ./meter { Charge, Meter, is_offered }
+import ./submissions { Cell }
+
+// What tells a class from the others of its rule: its cell in each `per=` column. With no `per=`,
+// every submission has the same key, which is empty.
+pub type Key = List<Cell>
+
+pub spec data KeyedCharge { key: List<Cell>, charge: Charge }
+
+// A class begins with its first submission, so `meters` is in the order of those.
+pub type Classes {
+  pub readonly limit: Limit,
+  pub readonly meters: Map<Key, Meter> = Map(),
+  pub readonly offered: ProofOnly<List<KeyedCharge>> = proof_only([]),
+}
+  // Each class has the rule's limit, and was charged for just the submissions with its key.
+  claim every key, meter in @meters {
+    meter.bucket.limit == @limit and meter.was_offered(charges_with(key, @offered))
+  }
+  // Every submission has a class, and every class has a submission.
+  claim every each in @offered { @meters.has(each.key) }
+  claim every _, meter in @meters { not meter.is_unused() }
+  // No submission is lost or listed twice.
+  claim every line: Size {
+    @times_listed(line) == @offered.count(each => each.charge.line == line)
+  }
+
+pub spec fn charges_with(key: [Cell], offered: [KeyedCharge]) -> [Charge] {
+  offered.filter(each => each.key == key).map(each => each.charge)
+}
+
+pub spec fn Classes.times_listed(self, line: Int) -> Int {
+  @meters.values().sum(meter => {
+    meter.admitted.count(admission => admission.charge.line == line)
+      + meter.refused.count(charge => charge.line == line)
+  })
+}
+
+pub fn Classes.new(limit: Limit) -> Classes {
+  claim result.limit == limit and result.meters.is_empty() and result.offered.is_empty()
+
+  Classes { limit }
+}
+
+// Offers the charge to the class with this key, which starts with a full bucket if it's new.
+pub fn Classes.offer(edit self, key: Key, charge: Charge) {
+  claim @limit == old @limit
+  claim @offered
+    == if succeeds { old @offered + [KeyedCharge { key, charge }] } else { old @offered }
+  claim is_offered_to(old self, key, charge, self, succeeds)
+
+  @meters.get_or_insert_by(key, () => Meter.new(@limit)).offer(charge)
+  @offered = proof_only(@offered + [KeyedCharge { key, charge }])
+}
+
+// Whether the class with this key was charged just as if it were the only one, and no other class
+// has changed. If it wasn't paid, whether that's because the clock would run out first.
+pub spec fn is_offered_to(
+  before: Classes,
+  key: Key,
+  charge: Charge,
+  after: Classes,
+  is_paid: Bool,
+) -> Bool {
+  was = before.meters.get(key) else Meter.new(before.limit)
+  (every other: Key {
+    other == key or after.meters.get(other) == before.meters.get(other)
+  })
+    and if is_paid {
+      after.meters.get(key) is some(now) and is_offered(was, charge, now)
+    } else {
+      charge.cost <= before.limit.burst
+        and not was.bucket.can_pay(charge.cost, charge.arrival, Int.max_value())
+    }
+}
+
+pub fn Classes.is_unused(self) -> Bool {
+  claim result == @offered.is_empty()
+
+  @meters.is_empty()
+}
