@@ -1,7 +1,7 @@
 // Decides which rule a submission belongs to.
 import filters { Comparison, Filter, Operand }
-import ./rules as rules { Rule }
 import ./input { BadLine }
+import ./rules { Rule }
 import ./submissions { Columns, Kind, Submission }
 
 // Whether the rule at `chosen` is the first whose filter the submission passes. If `chosen` is

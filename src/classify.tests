@@ -1,4 +1,4 @@
-import ./rules as rules
+import ./rules
 import ./submissions { Trace }
 
 const header = "time_ns,opcode,bytes,priority,tenant\n"

@@ -4,11 +4,11 @@
 import cli
 import io
 import system
-import ./rules as rules
 import ./classify
 import ./input { BadLine }
 import ./replay { Replay }
 import ./report
+import ./rules
 import ./submissions { Trace, rows_of }
 
 // Replays a trace of I/O submissions against class rules, and reports how long each one waits.

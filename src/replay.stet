@@ -1,35 +1,37 @@
 // Plays a trace against the rules, one submission at a time.
 part proofs/replay
 
-import ./bucket { Nanoseconds, Tokens, parts_per_token }
-import ./rules as rules { Rule }
-import ./classify { rule_of, first_match, is_first_match, is_match, passes }
+import ./bucket { Nanoseconds, Tokens }
+import ./classes { Classes, Key, KeyedCharge, charges_with, is_offered_to }
+import ./classify { first_match, is_first_match, is_match, passes, rule_of }
 import ./input { BadLine }
-import ./meter { Charge, Meter, is_offered }
-import ./submissions { Columns, Submission, Trace }
+import ./meter { Charge, Meter }
+import ./rules { Rule }
+import ./submissions { Cell, Columns, Submission, Trace }
 
 // A submission that matched no rule. Its fields are kept as text, which takes far less memory.
 pub data Unmetered { line: Size, arrival: Nanoseconds, description: Text }
 
-// A submission that passed one rule's filter, but went to the earlier rule at `taken_by`.
-pub data Shadow { line: Size, taken_by: Size }
+// A submission that passed one rule's filter, but went to the class with this key, of the earlier
+// rule at `taken_by`.
+pub data Shadow { line: Size, taken_by: Size, key: Key }
 
 // A rule that was no submission's first match. It has a shadow if any passed its filter.
 pub data Unmatched { position: Size, shadow: Shadow? }
 
-// A rule's meter is at its own position, which is also its key in `shadows`. That has the first
+// A rule's classes are at its own position, which is also its key in `shadows`. That has the first
 // submission that a rule lost to an earlier one before it had any of its own.
 pub type Replay {
   pub readonly rules: List<Rule>,
-  pub readonly meters: List<Meter>,
+  pub readonly classes: List<Classes>,
   pub readonly unmetered: List<Unmetered> = [],
   shadows: Map<Size, Shadow> = Map(),
   pub readonly submitted: ProofOnly<List<Submission>> = proof_only([]),
 }
-  claim @meters.size == @rules.size
-  claim every i in 0..@rules.size { @meters[i].bucket.limit == @rules[i].limit }
+  claim @classes.size == @rules.size
+  claim every i in 0..@rules.size { @classes[i].limit == @rules[i].limit }
   // Each rule was charged for just those submissions whose first match it is, in their order.
-  claim every i in 0..@rules.size { @meters[i].was_offered(charges(@rules, i, @submitted)) }
+  claim every i in 0..@rules.size { @classes[i].offered == charges(@rules, i, @submitted) }
   // The submissions that have no rule passed unmetered.
   claim @unmetered.map(each => (each.line, each.arrival))
     == @submitted
@@ -37,30 +39,33 @@ pub type Replay {
       .map(submission => (submission.line, submission.arrival))
   // However they're classified, no submission is lost or listed twice.
   claim every line: Size {
-    @meters.sum(meter => times_listed(meter, line)) + @unmetered.count(each => each.line == line)
+    @classes.sum(each => each.times_listed(line)) + @unmetered.count(each => each.line == line)
       == @submitted.count(submission => submission.line == line)
   }
   // A rule that has had no submission knows of the first that it lost.
   claim every i in 0..@rules.size {
-    if @meters[i].is_unused() { is_first_loss(@rules, i, @submitted, @shadows.get(i)) }
+    if @classes[i].is_unused() { is_first_loss(@rules, i, @submitted, @shadows.get(i)) }
   }
 
-spec fn times_listed(meter: Meter, line: Int) -> Int {
-  meter.admitted.count(admission => admission.charge.line == line)
-    + meter.refused.count(charge => charge.line == line)
-}
-
 // What the rule at `position` should be charged for these submissions.
-spec fn charges(rules: [Rule], position: Int, submissions: [Submission]) -> [Charge] {
+spec fn charges(rules: [Rule], position: Int, submissions: [Submission]) -> [KeyedCharge] {
   opaque
   submissions
     .filter(submission => rule_of(rules, submission) == position)
     .map(submission => charge_for(rules, position, submission))
 }
 
-spec fn charge_for(rules: [Rule], position: Int, submission: Submission) -> Charge {
+spec fn charge_for(rules: [Rule], position: Int, submission: Submission) -> KeyedCharge {
   cost = if rules.get(position)?.cost == some(:bytes) { submission.bytes } else { 1 }
-  Charge { line: submission.line, arrival: submission.arrival, cost }
+  KeyedCharge {
+    key: key_for(rules, position, submission),
+    charge: Charge { line: submission.line, arrival: submission.arrival, cost },
+  }
+}
+
+spec fn key_for(rules: [Rule], position: Int, submission: Submission) -> [Cell] {
+  rule = rules.get(position) else return []
+  submission.cells_in(rule.per)
 }
 
 // Whether the rule at `position` is the first match of any of these submissions.
@@ -68,8 +73,8 @@ spec fn is_matched(rules: [Rule], position: Int, submissions: [Submission]) -> B
   submissions.any(submission => rule_of(rules, submission) == position)
 }
 
-// Whether `shadow` names the first submission that passes the filter at `position`, and the earlier
-// rule that took it. If `shadow` is none, whether no submission passes that filter.
+// Whether `shadow` names the first submission that passes the filter at `position`, and the class
+// of an earlier rule that took it. If `shadow` is none, whether no submission passes that filter.
 spec fn is_first_loss(
   rules: [Rule],
   position: Int,
@@ -83,6 +88,7 @@ spec fn is_first_loss(
     and named.line == lost.line
     and rule_of(rules, lost) == named.taken_by
     and named.taken_by < position
+    and named.key == key_for(rules, named.taken_by, lost)
 }
 
 // Whether this replay has these rules, and was given each of these rows once, in order.
@@ -97,17 +103,38 @@ pub spec fn Replay.is_replay_of(
     and every at, row in rows { @submitted[at].is_row(columns, row) }
 }
 
-// No submission leaves after one of its rule that's further down the trace.
-pub proof fn nobody_is_overtaken(replay: Replay, rule: Size) {
-  require rule < replay.meters.size
+// A class was charged for just those submissions that have its rule as their first match and its
+// key as their `per=` cells, in their order. If there are none, there's no such class.
+pub proof fn class_has_just_its_own(replay: Replay, rule: Size, key: Key) {
+  require rule < replay.rules.size
+
+  claim {
+    own = replay.submitted.filter(each => {
+      rule_of(replay.rules, each) == rule and each.cells_in(replay.rules[rule].per) == key
+    })
+
+    if replay.classes[rule].meters.get(key) is some(meter) {
+      not own.is_empty()
+        and meter.bucket.limit == replay.rules[rule].limit
+        and meter.was_offered(own.map(each => charge_for(replay.rules, rule, each).charge))
+    } else {
+      own.is_empty()
+    }
+  }
+}
+
+// No submission leaves after one of its class that's further down the trace.
+pub proof fn nobody_is_overtaken(replay: Replay, rule: Size, key: Key) {
+  require rule < replay.classes.size and replay.classes[rule].meters.has(key)
   require is_in_order(replay.submitted, submission => submission.line)
 
-  claim every a in replay.meters[rule].admitted, b in replay.meters[rule].admitted {
+  spec meter = replay.classes[rule].meters[key]
+  claim every a in meter.admitted, b in meter.admitted {
     if a.charge.line < b.charge.line { a.time <= b.time }
   }
 
-  admissions_keep_order(replay.meters[rule], replay.rules, rule, replay.submitted)
-  times_keep_order(replay.meters[rule])
+  admissions_keep_order(meter, replay.rules, rule, key, replay.submitted)
+  times_keep_order(meter)
 }
 
 spec fn is_in_order<T: Exact>(items: [T], key: fn(T) -> Int) -> Bool {
@@ -138,16 +165,12 @@ pub fn run(take rules: List<Rule>, edit recorded: Trace) -> Replay {
 fn Replay.new(take rules: List<Rule>) -> Replay {
   claim identical(result.rules, rules) and result.submitted.is_empty()
 
-  // A replay starts with full buckets and empty lists.
+  // A replay starts with empty lists and no classes. Each of those will start with a full bucket.
   claim result.unmetered.is_empty() and result.shadows.is_empty()
-  claim every meter in result.meters {
-    meter.bucket.level == meter.bucket.limit.burst * parts_per_token
-      and meter.admitted.is_empty()
-      and meter.refused.is_empty()
-  }
+  claim every each in result.classes { each.meters.is_empty() }
 
-  meters = rules.map(rule => Meter.new(rule.limit))
-  Replay { rules, meters }
+  classes = rules.map(rule => Classes.new(rule.limit))
+  Replay { rules, classes }
 }
 
 fn Replay.submit(edit self, submission: Submission) {
@@ -158,9 +181,11 @@ fn Replay.submit(edit self, submission: Submission) {
   claim is_first_match(old @rules, submission, chosen)
 
   // No other rule is charged anything.
-  claim every i in 0..@meters.size { chosen == some(i) or @meters[i] == (old @meters)[i] }
+  claim every i in 0..@classes.size {
+    chosen == some(i) or identical(@classes[i], (old @classes)[i])
+  }
 
-  // The chosen rule is charged exactly once, unless the clock would run out first.
+  // Just one of the chosen rule's classes is charged, once, unless the clock would run out first.
   claim if chosen is some(i) {
     charge = Charge {
       line: submission.line,
@@ -168,12 +193,9 @@ fn Replay.submit(edit self, submission: Submission) {
       cost: if @rules[i].cost is :bytes { submission.bytes } else { 1 },
     }
 
-    if succeeds {
-      is_offered((old @meters)[i], charge, @meters[i]) and @unmetered == old @unmetered
-    } else {
-      charge.cost <= @rules[i].limit.burst
-        and not (old @meters)[i].bucket.can_pay(charge.cost, charge.arrival, Int.max_value())
-    }
+    key = submission.cells_in(@rules[i].per)
+    is_offered_to((old @classes)[i], key, charge, @classes[i], succeeds)
+      and @unmetered == old @unmetered
   }
 
   // With no rule, it's listed as unmetered.
@@ -194,15 +216,16 @@ fn Replay.submit(edit self, submission: Submission) {
   }
 
   cost = cost_of(submission, @rules[position])
-  @meters[position].offer(Charge { line, arrival, cost }) catch _ {
+  key = submission.cells(@rules[position].per)
+  @classes[position].offer(key, Charge { line, arrival, cost }) catch _ {
     fail BadLine { line, message: "this submission would be admitted after 2^63 - 1 ns" }
   }
 
   // These two steps save the prover a long search for the claim about losses.
-  prove not @meters[position].is_unused()
+  prove not @classes[position].is_unused()
   prove every i in 0..position { not is_match(@rules[i], submission) }
-  note_shadows(edit @shadows, @rules, @meters, submission, position)
-  proof losses_are_noted(old self, submission, position, @shadows)
+  note_shadows(edit @shadows, @rules, @classes, submission, position, key)
+  proof losses_are_noted(old self, submission, position, key, @shadows)
   @submitted = proof_only(@submitted + [submission])
 }
 
@@ -211,15 +234,16 @@ fn Replay.submit(edit self, submission: Submission) {
 fn note_shadows(
   edit shadows: Map<Size, Shadow>,
   rules: [Rule],
-  meters: [Meter],
+  classes: [Classes],
   submission: Submission,
   taken_by: Size,
+  key: Key,
 ) {
-  proved require taken_by < rules.size and meters.size == rules.size
+  proved require taken_by < rules.size and classes.size == rules.size
 
   claim every i in 0..rules.size {
-    if i > taken_by and meters[i].is_unused() {
-      is_noted(rules[i], submission, taken_by, (old shadows).get(i), shadows.get(i))
+    if i > taken_by and classes[i].is_unused() {
+      is_noted(rules[i], submission, taken_by, key, (old shadows).get(i), shadows.get(i))
     } else {
       shadows.get(i) == (old shadows).get(i)
     }
@@ -227,15 +251,15 @@ fn note_shadows(
 
   for later in taken_by + 1..rules.size {
     invariant every i in 0..rules.size {
-      if taken_by < i < later and meters[i].is_unused() {
-        is_noted(rules[i], submission, taken_by, (old shadows).get(i), shadows.get(i))
+      if taken_by < i < later and classes[i].is_unused() {
+        is_noted(rules[i], submission, taken_by, key, (old shadows).get(i), shadows.get(i))
       } else {
         shadows.get(i) == (old shadows).get(i)
       }
     }
 
-    if meters[later].is_unused() and not shadows.has(later) and passes(rules[later], submission) {
-      shadows[later] = Shadow { line: submission.line, taken_by }
+    if classes[later].is_unused() and not shadows.has(later) and passes(rules[later], submission) {
+      shadows[later] = Shadow { line: submission.line, taken_by, key }
     }
   }
 }
@@ -245,11 +269,15 @@ spec fn is_noted(
   rule: Rule,
   lost: Submission,
   taken_by: Int,
+  key: Key,
   before: Shadow?,
   after: Shadow?,
 ) -> Bool {
   if before is none and is_match(rule, lost) {
-    after is some(shadow) and shadow.line == lost.line and shadow.taken_by == taken_by
+    after is some(shadow)
+      and shadow.line == lost.line
+      and shadow.taken_by == taken_by
+      and shadow.key == key
   } else {
     after == before
   }
@@ -273,8 +301,8 @@ pub fn Replay.never_matched(self) -> List<Unmatched> {
 
   proof unused_means_unmatched(self)
   var unmatched = List<Unmatched>()
-  for position, meter in @meters {
-    if meter.is_unused() {
+  for position, each in @classes {
+    if each.is_unused() {
       unmatched.push(Unmatched { position, shadow: @shadows.get(position) })
     }
   }

@@ -1,18 +1,23 @@
-import ./rules as classes
 import ./model { Row }
+import ./rules
 
 fn replayed_texts(rules_text: Str, text: Str) -> Replay {
   var recorded = Trace.open(text)
-  run(classes.parse(rules_text), edit recorded)
+  run(rules.parse(rules_text), edit recorded)
 }
 
 fn replayed(rules: Str, rows: Str) -> Replay {
   replayed_texts(rules, "time_ns,opcode,bytes\n" + rows)
 }
 
+// The one class of a rule that has no `per=`.
+fn Replay.meter(self, position: Size) -> Meter {
+  @classes[position].meters.get([]) else Meter.new(@rules[position].limit)
+}
+
 // The line and the wait of each submission that a class admitted.
 fn Replay.waits(self, position: Size) -> List<(Int, Int)> {
-  @meters[position].admitted.map(admission => (Int(admission.charge.line), admission.wait()))
+  @meter(position).admitted.map(admission => (Int(admission.charge.line), admission.wait()))
 }
 
 test "a submission waits for its first class, though a later one has tokens" {
@@ -29,7 +34,7 @@ test "a refused submission isn't offered to a later class" {
     "small rate=1 burst=512 cost=bytes where true\nrest rate=1 burst=1 where true",
     "0,read,513\n",
   )
-  expect replay.meters[0].refused == [Charge { line: 2, arrival: 0, cost: 513 }]
+  expect replay.meter(0).refused == [Charge { line: 2, arrival: 0, cost: 513 }]
   expect replay.waits(1).is_empty() and replay.unmetered.is_empty()
 }
 
@@ -62,12 +67,13 @@ test "a replay agrees with the model that steps through time" (
     affordable = taken.filter(((_, row)) => rule.price(row) <= rule.burst)
     too_large = taken.filter(((_, row)) => rule.price(row) > rule.burst)
     expect replay.waits(i) == model.stepped_waits(rule, affordable)
-    expect replay.meters[i].refused.map(charge => Int(charge.line)) == too_large.map(each => each.0)
+    expect replay.meter(i).refused.map(charge => Int(charge.line)) == too_large.map(each => each.0)
 
     if taken.is_empty() {
       shadow = rows.find_where(row => rule.accepts(row)).map(at => Shadow {
         line: at + 2,
         taken_by: rules.find_where(other => other.accepts(rows[at])) else panic("this one does"),
+        key: [],
       })
 
       expect replay.shadows.get(i) == shadow
@@ -86,8 +92,9 @@ fn expect_as_modeled(rules: [model.Rule], rows: [Row]) {
   }
 
   replay = replayed_texts(rules_text, trace_text)
-  for i, meter in replay.meters {
-    expect meter.admitted.map(admission => (Int(admission.charge.line), Int(admission.time)))
+  for i in 0..rules.size {
+    expect replay.meter(i).admitted
+        .map(admission => (Int(admission.charge.line), Int(admission.time)))
       == entries.filter(entry => entry.class == i).filter_map(entry => (entry.line, try entry.time))
   }
 }

@@ -1,26 +1,23 @@
 // Writes a finished replay as text for a terminal.
 import printf
 import unicode
-import ./rules { Rule }
+import ./classes { Key }
 import ./meter { Admission, Meter }
 import ./replay { Replay, Unmatched }
+import ./rules { Rule }
+import ./submissions { describe_cells }
+import ./totals { Ranked, Totals }
 
 // A summary leaves out the lines about single submissions.
 pub type Detail = summary | full
 
 // Passes the report to `print` a line at a time, since it may have millions of them.
 pub fn write<E>(replay: Replay, detail: Detail, print: fn(Str) fails E) {
-  for line in class_table(replay).lines() { print(line) }
-  for i, rule in replay.rules {
-    charge = replay.meters[i].first_out_of_order() else continue
-    print(
-      "Note: time goes backward in {safe(rule.name)}, first on trace line {charge.line}."
-        + " Its submissions still leave in trace order."
-    )
-  }
-
+  ranks = replay.classes.map(classes => totals.rank(classes))
+  for line in class_table(replay, ranks).lines() { print(line) }
+  for_each_class(replay, ranks, (rule, key, meter) => write_note(rule, key, meter, print))
   if detail is :full {
-    for i, rule in replay.rules { write_class(rule, replay.meters[i], print) }
+    for_each_class(replay, ranks, (rule, key, meter) => write_lists(rule, key, meter, print))
   }
 
   print("")
@@ -37,33 +34,63 @@ pub fn write<E>(replay: Replay, detail: Detail, print: fn(Str) fails E) {
   for rule in unmatched { print("  {describe_unmatched(rule, replay.rules)}") }
 }
 
-fn class_table(replay: Replay) -> Text {
+// In the table's order. `ranks` has each rule's classes.
+fn for_each_class<E>(replay: Replay, ranks: [List<Ranked>], visit: fn(Rule, Key, Meter) fails E) {
+  for i, rule in replay.rules {
+    meters = replay.classes[i].meters
+    for class in ranks[i] {
+      visit(rule, meters.key_at(class.position), meters.value_at(class.position))
+    }
+  }
+}
+
+fn class_name(rule: Rule, key: Key) -> Text {
+  if rule.per.is_empty() { rule.name } else { "{rule.name}[{describe_cells(rule.per, key)}]" }
+}
+
+fn class_table(replay: Replay, ranks: [List<Ranked>]) -> Text {
   var rows: List<List<Text>> = [["class", "admitted", "refused", "worst_wait_ns", "worst_line"]]
   for i, rule in replay.rules {
-    meter = replay.meters[i]
-    worst = meter.worst()
-    rows.push([
-      rule.name,
-      "{meter.admitted.size}",
-      "{meter.refused.size}",
-      worst.map(admission => "{admission.wait()}") else "-",
-      worst.map(admission => "{admission.charge.line}") else "-",
-    ])
+    rows.push(table_row(rule.name, totals.total(ranks[i])))
+    if rule.per.is_empty() { continue }
+    for class in ranks[i] {
+      key = replay.classes[i].meters.key_at(class.position)
+      rows.push(table_row("  {class_name(rule, key)}", class.totals))
+    }
   }
 
   unicode.format_table(rows, [:left, :right, :right, :right, :right])
 }
 
-fn write_class<E>(rule: Rule, meter: Meter, print: fn(Str) fails E) {
+fn table_row(take name: Text, numbers: Totals) -> List<Text> {
+  [
+    name,
+    "{numbers.admitted}",
+    "{numbers.refused}",
+    numbers.worst.map(admission => "{admission.wait()}") else "-",
+    numbers.worst.map(admission => "{admission.charge.line}") else "-",
+  ]
+}
+
+fn write_note<E>(rule: Rule, key: Key, meter: Meter, print: fn(Str) fails E) {
+  charge = meter.first_out_of_order() else return
+  print(
+    "Note: time goes backward in {safe(class_name(rule, key))}, first on trace line {charge.line}."
+      + " Its submissions still leave in trace order."
+  )
+}
+
+fn write_lists<E>(rule: Rule, key: Key, meter: Meter, print: fn(Str) fails E) {
+  name = safe(class_name(rule, key))
   if not meter.admitted.is_empty() {
     print("")
-    print("Admitted by {safe(rule.name)}:")
+    print("Admitted by {name}:")
     write_waits(meter.admitted, print)
   }
 
   if not meter.refused.is_empty() {
     print("")
-    print("Refused by {safe(rule.name)}, as larger than its burst of {rule.limit.burst}:")
+    print("Refused by {name}, as larger than its burst of {rule.limit.burst}:")
     for charge in meter.refused {
       print("  line {charge.line}, at {charge.arrival} ns: bytes={charge.cost}")
     }
@@ -98,7 +125,8 @@ fn padded_row(cells: [Text], widths: [Int]) -> Text {
 
 fn describe_unmatched(unmatched: Unmatched, rules: [Rule]) -> Text {
   reason = if unmatched.shadow is some(shadow) {
-    "shadowed, as when {rules[shadow.taken_by].name} took trace line {shadow.line}"
+    taker = class_name(rules[shadow.taken_by], shadow.key)
+    "shadowed, as when {taker} took trace line {shadow.line}"
   } else {
     "no submission passes its filter"
   }

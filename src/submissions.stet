@@ -22,15 +22,64 @@ pub data Submission { line: Size, arrival: Nanoseconds, bytes: Tokens, fields: f
 // A field's value, in a form that can be a Map's key.
 pub type Cell = empty | number(Int) | text(Text)
 
+// The submission's cell in each of these columns, which its trace must have.
+pub fn Submission.cells(self, names: [Text]) -> List<Cell> {
+  claim result == @cells_in(names)
+
+  names.map(name => match @fields.get(name) {
+    some(:int(number)) => Cell.number(number)
+    some(:text(text)) => Cell.text(text)
+    some(:null) => Cell.empty
+    else => panic("the column was checked, and a cell is a number, a text or empty")
+  })
+}
+
+pub spec fn Submission.cells_in(self, names: [Text]) -> [Cell] {
+  names.map(name => match @fields.get(name) {
+    some(:int(number)) => Cell.number(number)
+    some(:text(text)) => Cell.text(text)
+    else => Cell.empty
+  })
+}
+
+// Two rows of a trace have the same cells in some of its columns just if they're equal in each.
+pub proof fn cells_tell_rows_apart(
+  columns: Columns,
+  names: [Text],
+  a: Submission,
+  a_row: [List<u8>],
+  b: Submission,
+  b_row: [List<u8>],
+) {
+  require a.is_row(columns, a_row) and b.is_row(columns, b_row)
+  require every name in names { columns.has(name) }
+
+  claim (a.cells_in(names) == b.cells_in(names))
+    == every name in names { a.fields.get(name) == b.fields.get(name) }
+}
+
+// Returns the cells with their columns' names, as in `tenant="db" priority=null`.
+pub fn describe_cells(names: [Text], cells: [Cell]) -> Text {
+  var parts = List<Text>()
+  for i, name in names {
+    parts.push(match cells[i] {
+      :number(number) => "{label(name)}={number}"
+      :text(text) => "{label(name)}={quoted(text, '"')}"
+      :empty => "{label(name)}=null"
+    })
+  }
+
+  parts.join(" ")
+}
+
 // Returns the fields other than the time, as in `opcode="read" bytes=512`, without the empty ones.
 pub fn Submission.describe(self) -> Text {
   var parts = List<Text>()
   for name, value in @fields {
     if name == time_column { continue }
-    label = if name.find_in(punctuation) is none { name } else { quoted(name, '`') }
     match value {
-      :int(number) => parts.push("{label}={number}")
-      :text(text) => parts.push("{label}={quoted(text, '"')}")
+      :int(number) => parts.push("{label(name)}={number}")
+      :text(text) => parts.push("{label(name)}={quoted(text, '"')}")
       :null => {}
       else => panic("a cell is a number, a text or empty")
     }
@@ -41,6 +90,10 @@ pub fn Submission.describe(self) -> Text {
 
 // A name that has one of these goes in backticks, or it could pass for more than one field.
 const punctuation = ascii_set(" =\"`")
+
+fn label(name: Str) -> Text {
+  if name.find_in(punctuation) is none { name } else { quoted(name, '`') }
+}
 
 // Writes a text or a name as a filter does, with a backslash before each `mark` and backslash.
 fn quoted(text: Str, mark: Char) -> Text {

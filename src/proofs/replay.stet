@@ -15,7 +15,7 @@ proof fn charges_grow(rules: [Rule], done: [Submission], next: Submission) {
 // A submission that doesn't pass a rule's filter is no loss to it.
 proof fn losses_grow(replay: Replay, next: Submission) {
   claim every i in 0..replay.rules.size {
-    if replay.meters[i].is_unused() and not is_match(replay.rules[i], next) {
+    if replay.classes[i].is_unused() and not is_match(replay.rules[i], next) {
       is_first_loss(replay.rules, i, replay.submitted + [next], replay.shadows.get(i))
     }
   }
@@ -26,14 +26,15 @@ proof fn losses_are_noted(
   replay: Replay,
   next: Submission,
   taken_by: Int,
+  key: Key,
   shadows: Map<Size, Shadow>,
 ) {
-  require rule_of(replay.rules, next) == taken_by
+  require rule_of(replay.rules, next) == taken_by and key == key_for(replay.rules, taken_by, next)
 
   claim every i in 0..replay.rules.size {
-    is_later = i > taken_by and replay.meters[i].is_unused()
+    is_later = i > taken_by and replay.classes[i].is_unused()
     if is_later
-        and is_noted(replay.rules[i], next, taken_by, replay.shadows.get(i), shadows.get(i)) {
+        and is_noted(replay.rules[i], next, taken_by, key, replay.shadows.get(i), shadows.get(i)) {
       is_first_loss(replay.rules, i, replay.submitted + [next], shadows.get(i))
     }
   }
@@ -41,7 +42,7 @@ proof fn losses_are_noted(
 
 proof fn unused_means_unmatched(replay: Replay) {
   claim every i in 0..replay.rules.size {
-    replay.meters[i].is_unused() == not is_matched(replay.rules, i, replay.submitted)
+    replay.classes[i].is_unused() == not is_matched(replay.rules, i, replay.submitted)
   }
 }
 
@@ -53,14 +54,22 @@ proof fn filter_keeps_order<T: Exact>(items: [T], key: fn(T) -> Int, is_kept: fn
   if items.size > 0 { filter_keeps_order(items[..items.size - 1], key, is_kept) }
 }
 
-proof fn admissions_keep_order(meter: Meter, rules: [Rule], rule: Int, all: [Submission]) {
-  require meter.was_offered(charges(rules, rule, all))
+proof fn admissions_keep_order(
+  meter: Meter,
+  rules: [Rule],
+  rule: Int,
+  key: Key,
+  all: [Submission],
+) {
+  require meter.was_offered(charges_with(key, charges(rules, rule, all)))
   require is_in_order(all, submission => submission.line)
 
   claim is_in_order(meter.admitted, admission => admission.charge.line)
 
-  offered = charges(rules, rule, all)
+  keyed = charges(rules, rule, all)
+  offered = charges_with(key, keyed)
   filter_keeps_order(all, each => each.line, each => rule_of(rules, each) == rule)
+  filter_keeps_order(keyed, each => each.charge.line, each => each.key == key)
   filter_keeps_order(offered, each => each.line, each => each.cost <= meter.bucket.limit.burst)
 }
 
