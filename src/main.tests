@@ -541,7 +541,16 @@ test "the report and the summary are the model's, apart from padding" (
     expect_modeled_report(rules, rows)
 
     // Small numbers make ties, and never run past the clock.
-    expect_modeled_report(rules.map(rule => rule.small()), rows.map(row => row.small()))
+    expect_modeled_report(rules.map(rule => rule.small().coarse()), rows.map(row => row.small()))
+  })
+}
+
+// Drawn filters share the rows out, so it takes one rule to make classes that compete for a place.
+test "one rule's classes are reported as the model's are" (rule: Rule, rows: List<Row>)
+    with scenarios {
+  with_tool(() => {
+    only = Rule { ..rule.small().coarse(), condition: :anything }
+    expect_modeled_report([only], rows.map(row => row.small()))
   })
 }
 
@@ -557,12 +566,27 @@ fn section(printed: Str, heading: Str) -> List<List<Str>> {
   below[..(below.find("") else below.size)].map(line => line.words().list())
 }
 
+// `worst` is a wait and its line.
+data TableRow { name: Text, admitted: Int, refused: Int, worst: (Int, Int)? }
+
+fn read_table(printed: Str) -> List<TableRow> {
+  section(printed, "class ").filter(words => words[0] != "Note:").map(words => {
+    [admitted, refused, wait, line] = words.last_items(4) else panic("a row has four numbers")
+    TableRow {
+      name: words[..words.size - 4].join(" "),
+      admitted: number(admitted),
+      refused: number(refused),
+      worst: wait.to_int().map(nanoseconds => (nanoseconds, number(line))),
+    }
+  })
+}
+
 // This checks what was printed against the trace and the rules of NOTES.md, and asks no model.
 test "the printed counts, waits and lines read back, and keep the rules" (
   drawn_rules: List<Rule>,
   drawn_rows: List<Row>,
 ) with scenarios {
-  rules = drawn_rules.map(rule => rule.small())
+  rules = drawn_rules.map(rule => rule.small().coarse())
   rows = drawn_rows.map(row => row.small())
   with_tool(() => {
     printed = run_on(rules, rows).stdout
@@ -570,14 +594,22 @@ test "the printed counts, waits and lines read back, and keep the rules" (
     expect printed.contains("unmetered: {unmetered.size}\n")
 
     var reported = unmetered.map(words => number(words[1]))
-    for i, totals in section(printed, "class ")[..rules.size] {
+    table = read_table(printed)
+    expect table.map(row => row.name).filter(name => not name.contains("["))
+      == List.filled_by(rules.size, i => "c{i}")
+
+    for row in table {
+      // A rule that has classes has no lists of its own.
+      is_split = table.any(other => other.name.starts_with("{row.name}["))
+      if is_split { continue }
+
       // Each of these is a line, an arrival, an admission and a wait.
-      admitted = section(printed, "Admitted by c{i}:")
+      admitted = section(printed, "Admitted by {row.name}:")
         .filter(words => words[0] != "line")
         .map(words => words.map(number))
-      refused = section(printed, "Refused by c{i},").map(words => number(words[1]))
-      expect number(totals[1]) == admitted.size and number(totals[2]) == refused.size
-      expect totals[3].to_int() == admitted.map(cells => cells[3]).max()
+      refused = section(printed, "Refused by {row.name},").map(words => number(words[1]))
+      expect row.admitted == admitted.size and row.refused == refused.size
+      expect row.worst?.0 == admitted.map(cells => cells[3]).max()
       expect admitted.map(cells => cells[0]).is_sorted()
       expect admitted.map(cells => cells[2]).is_sorted()
       for cells in admitted {

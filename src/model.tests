@@ -148,7 +148,43 @@ fn Condition.accepts(self, row: Row) -> Bool {
 // ## Rules
 
 type Positive = Int where it >= 1
-pub data Rule { condition: Condition, rate: Positive, burst: Positive, is_by_bytes: Bool }
+type Column = number(NumberColumn) | word(TextColumn)
+
+// A column that's drawn twice in `per` counts once.
+pub data Rule {
+  condition: Condition,
+  rate: Positive,
+  burst: Positive,
+  is_by_bytes: Bool,
+  per: List<Column>,
+}
+
+fn Column.label(self) -> Text {
+  match self {
+    :number(column) => column.name
+    :word(column) => column.name
+  }
+}
+
+fn Rule.columns(self) -> List<Column> { Set.of(@per).keys() }
+
+// What comes after the rule's name in the name of this row's class.
+pub fn Rule.suffix(self, row: Row) -> Text {
+  if @per.is_empty() { return "" }
+  cells = @columns().map(column => {
+    value = match column {
+      :number(name) => row.number(name).map(number => "{number}")
+      :word(name) => row.word(name).map(word => "\"{word.text}\"")
+    }
+
+    "{column.label()}={value else "null"}"
+  })
+
+  "[{cells.join(" ")}]"
+}
+
+// Drawn rules mostly split the rows into classes of one. This one has long queues.
+pub fn Rule.coarse(self) -> Rule { Rule { ..self, per: copy @per.first_items(@per.size % 3) } }
 
 pub fn Rule.accepts(self, row: Row) -> Bool { @condition.accepts(row) }
 
@@ -156,12 +192,16 @@ pub fn Rule.price(self, row: Row) -> Int {
   if @is_by_bytes { row.bytes } else { 1 }
 }
 
-// The classes are called c0, c1 and so on.
+// The rules are called c0, c1 and so on.
 pub fn rules_text(rules: [Rule]) -> Text {
   var text = ""
   for i, rule in rules {
     cost = if rule.is_by_bytes { "cost=bytes" } else { "" }
     text.add("c{i} rate={rule.rate} burst={rule.burst} {cost}")
+    if not rule.per.is_empty() {
+      text.add(" per={rule.columns().map(column => column.label()).join(",")}")
+    }
+
     text.add(" where {rule.condition.text()}\n")
   }
 
@@ -198,7 +238,7 @@ pub fn stepped_waits(rule: Rule, queue: [(Int, Row)]) -> List<(Int, Int)> {
 // ## A model for any numbers, which has no bucket
 
 // A submission with its line. Its time is when it left, or for one that wasn't admitted, none.
-pub data Entry { line: Int, row: Row, class: Size?, time: Int? }
+pub data Entry { line: Int, row: Row, rule: Size?, class: Text?, time: Int? }
 
 // The submission on this line would be admitted after the last nanosecond that an Int can count.
 pub data PastTheClock { line: Int }
@@ -207,15 +247,11 @@ pub data PastTheClock { line: Int }
 pub fn entries(rules: [Rule], rows: [Row]) -> List<Entry> {
   var all = List<Entry>()
   for at, row in rows {
-    var entry = Entry {
-      line: at + 2,
-      row,
-      class: rules.find_where(r => r.accepts(row)),
-      time: none,
-    }
-
-    if entry.class is some(i) and rules[i].price(row) <= rules[i].burst {
-      ahead = all.filter(other => other.class == i and other.time is not none)
+    rule = rules.find_where(each => each.accepts(row))
+    class = rule.map(i => "c{i}{rules[i].suffix(row)}")
+    var entry = Entry { line: at + 2, row, rule, class, time: none }
+    if rule is some(i) and rules[i].price(row) <= rules[i].burst {
+      ahead = all.filter(other => other.class == class and other.time is not none)
       entry.time = first_time_allowed(rules[i], ahead, row) else fail PastTheClock { line: at + 2 }
     }
 
@@ -258,14 +294,17 @@ pub fn report(rules: [Rule], all: [Entry], is_summary: Bool) -> List<Text> {
   var totals: List<Text> = ["class admitted refused worst_wait_ns worst_line"]
   var notes = List<Text>(), details = List<Text>(), unmatched = List<Text>()
   for i, rule in rules {
-    admitted = all.filter(entry => entry.class == i and entry.time is not none)
-    refused = all.filter(entry => entry.class == i and entry.time is none)
-    worst = admitted.first_where(entry => admitted.all(other => other.wait() <= entry.wait()))
-    worst_cells = worst.map(entry => "{entry.wait()} {entry.line}") else "- -"
-    totals.push("c{i} {admitted.size} {refused.size} {worst_cells}")
-    notes += backward_note(i, admitted)
-    details += class_details(i, rule, admitted, refused)
-    if not all.any(entry => entry.class == i) {
+    taken = all.filter(entry => entry.rule == i)
+    totals.push(table_row("c{i}", taken))
+    for class in in_table_order(taken) {
+      own = taken.filter(entry => entry.class == class)
+      admitted = own.filter(entry => entry.time is not none)
+      if not rule.per.is_empty() { totals.push(table_row(class, own)) }
+      notes += backward_note(class, admitted)
+      details += class_details(class, rule, admitted, own.filter(entry => entry.time is none))
+    }
+
+    if taken.is_empty() {
       unmatched.push("c{i} (rules line {i + 1}): {why_unmatched(rule, all)}")
     }
   }
@@ -279,6 +318,30 @@ pub fn report(rules: [Rule], all: [Entry], is_summary: Bool) -> List<Text> {
   }
 
   lines + ["", "Rules that never matched: {unmatched.size}"] + unmatched
+}
+
+// The entries are in trace order.
+fn table_row(name: Str, entries: [Entry]) -> Text {
+  admitted = entries.filter(entry => entry.time is not none)
+  worst = admitted.first_where(entry => admitted.all(other => other.wait() <= entry.wait()))
+  worst_cells = worst.map(entry => "{entry.wait()} {entry.line}") else "- -"
+  "{name} {admitted.size} {entries.size - admitted.size} {worst_cells}"
+}
+
+// A class comes up at its longest wait, or after all waits if it has none. Of the classes that come
+// up together, the one with the highest submission in the trace is first.
+fn in_table_order(taken: [Entry]) -> List<Text> {
+  waits = taken.filter(entry => entry.time is not none).map(entry => entry.wait())
+  var names = List<Text>()
+  for wait in waits.sorted().reversed() {
+    waited = taken.filter(entry => entry.time is not none and entry.wait() == wait)
+    for name in taken.filter_map(entry => entry.class) {
+      if waited.any(entry => entry.class == name) { names.push_unique(name) }
+    }
+  }
+
+  for name in taken.filter_map(entry => entry.class) { names.push_unique(name) }
+  names
 }
 
 fn Entry.wait(self) -> Int { (@time else panic("it was admitted")) - @row.time }
@@ -295,28 +358,28 @@ fn Row.fields(self) -> Text {
   text
 }
 
-fn backward_note(class: Int, admitted: [Entry]) -> List<Text> {
+fn backward_note(class: Str, admitted: [Entry]) -> List<Text> {
   early = admitted.first_where(entry => {
     admitted.any(other => other.line < entry.line and other.row.time > entry.row.time)
   }) else return []
 
   [
-    "Note: time goes backward in c{class}, first on trace line {early.line}."
+    "Note: time goes backward in {class}, first on trace line {early.line}."
       + " Its submissions still leave in trace order.",
   ]
 }
 
-fn class_details(class: Int, rule: Rule, admitted: [Entry], refused: [Entry]) -> List<Text> {
+fn class_details(class: Str, rule: Rule, admitted: [Entry], refused: [Entry]) -> List<Text> {
   var lines = List<Text>()
   if not admitted.is_empty() {
-    lines += ["", "Admitted by c{class}:", "line arrival_ns admitted_ns wait_ns"]
+    lines += ["", "Admitted by {class}:", "line arrival_ns admitted_ns wait_ns"]
     for entry in admitted {
       lines.push("{entry.line} {entry.row.time} {entry.row.time + entry.wait()} {entry.wait()}")
     }
   }
 
   if not refused.is_empty() {
-    lines += ["", "Refused by c{class}, as larger than its burst of {rule.burst}:"]
+    lines += ["", "Refused by {class}, as larger than its burst of {rule.burst}:"]
     lines += refused.map(entry => entry.listed("bytes={entry.row.bytes}"))
   }
 
@@ -327,5 +390,5 @@ fn why_unmatched(rule: Rule, all: [Entry]) -> Text {
   lost =
     all.first_where(entry => rule.accepts(entry.row)) else return "no submission passes its filter"
   taker = lost.class else panic("it passes a filter")
-  "shadowed, as when c{taker} took trace line {lost.line}"
+  "shadowed, as when {taker} took trace line {lost.line}"
 }

@@ -1,3 +1,4 @@
+import ./meter { Admission }
 import ./model { Row }
 import ./rules
 
@@ -10,14 +11,20 @@ fn replayed(rules: Str, rows: Str) -> Replay {
   replayed_texts(rules, "time_ns,opcode,bytes\n" + rows)
 }
 
-// The one class of a rule that has no `per=`.
-fn Replay.meter(self, position: Size) -> Meter {
-  @classes[position].meters.get([]) else Meter.new(@rules[position].limit)
+// What all of a rule's classes admitted, in trace order.
+fn Replay.admitted(self, position: Size) -> List<Admission> {
+  @classes[position].meters.values()
+    .flat_map(meter => meter.admitted)
+    .sorted_by(admission => admission.charge.line)
 }
 
-// The line and the wait of each submission that a class admitted.
+fn Replay.refused(self, position: Size) -> List<Charge> {
+  @classes[position].meters.values().flat_map(meter => meter.refused).sorted_by(each => each.line)
+}
+
+// The line and the wait of each submission that a rule admitted.
 fn Replay.waits(self, position: Size) -> List<(Int, Int)> {
-  @meter(position).admitted.map(admission => (Int(admission.charge.line), admission.wait()))
+  @admitted(position).map(admission => (Int(admission.charge.line), admission.wait()))
 }
 
 test "a submission waits for its first class, though a later one has tokens" {
@@ -34,7 +41,7 @@ test "a refused submission isn't offered to a later class" {
     "small rate=1 burst=512 cost=bytes where true\nrest rate=1 burst=1 where true",
     "0,read,513\n",
   )
-  expect replay.meter(0).refused == [Charge { line: 2, arrival: 0, cost: 513 }]
+  expect replay.refused(0) == [Charge { line: 2, arrival: 0, cost: 513 }]
   expect replay.waits(1).is_empty() and replay.unmetered.is_empty()
 }
 
@@ -57,7 +64,7 @@ test "a replay agrees with the model that steps through time" (
   drawn_rules: List<model.Rule>,
   drawn_rows: List<Row>,
 ) {
-  rules = drawn_rules.map(rule => rule.small())
+  rules = drawn_rules.map(rule => rule.small().coarse())
   rows = drawn_rows.map(row => row.small())
   var left = List.filled_by(rows.size, at => (at + 2, rows[at]))
   replay = replayed_texts(model.rules_text(rules), model.trace_text(rows))
@@ -66,17 +73,17 @@ test "a replay agrees with the model that steps through time" (
     left.retain(((_, row)) => not rule.accepts(row))
     affordable = taken.filter(((_, row)) => rule.price(row) <= rule.burst)
     too_large = taken.filter(((_, row)) => rule.price(row) > rule.burst)
-    expect replay.waits(i) == model.stepped_waits(rule, affordable)
-    expect replay.meter(i).refused.map(charge => Int(charge.line)) == too_large.map(each => each.0)
+    queues = affordable.group_by(((_, row)) => rule.suffix(row)).values()
+    expect replay.waits(i) == queues.flat_map(queue => model.stepped_waits(rule, queue)).sorted()
+    expect replay.refused(i).map(charge => Int(charge.line)) == too_large.map(each => each.0)
 
     if taken.is_empty() {
-      shadow = rows.find_where(row => rule.accepts(row)).map(at => Shadow {
-        line: at + 2,
-        taken_by: rules.find_where(other => other.accepts(rows[at])) else panic("this one does"),
-        key: [],
+      shadow = rows.find_where(row => rule.accepts(row)).map(at => {
+        taken_by = rules.find_where(other => other.accepts(rows[at])) else panic("this one does")
+        (at + 2, taken_by)
       })
 
-      expect replay.shadows.get(i) == shadow
+      expect replay.shadows.get(i).map(each => (Int(each.line), Int(each.taken_by))) == shadow
     }
   }
 
@@ -93,17 +100,17 @@ fn expect_as_modeled(rules: [model.Rule], rows: [Row]) {
 
   replay = replayed_texts(rules_text, trace_text)
   for i in 0..rules.size {
-    expect replay.meter(i).admitted
-        .map(admission => (Int(admission.charge.line), Int(admission.time)))
-      == entries.filter(entry => entry.class == i).filter_map(entry => (entry.line, try entry.time))
+    expect replay.admitted(i).map(admission => (Int(admission.charge.line), Int(admission.time)))
+      == entries.filter(entry => entry.rule == i).filter_map(entry => (entry.line, try entry.time))
   }
 }
 
 test "a replay agrees with the model for any numbers" (rules: List<model.Rule>, rows: List<Row>) {
   expect_as_modeled(rules, rows)
+  expect_as_modeled(rules.map(each => each.coarse()), rows)
 }
 
 // Drawn filters share the rows out, so it takes one class to make a long queue.
 test "a long queue agrees with the model for any numbers" (rule: model.Rule, rows: List<Row>) {
-  expect_as_modeled([model.Rule { ..rule, condition: :anything }], rows)
+  expect_as_modeled([model.Rule { ..rule, condition: :anything, per: [] }], rows)
 }
