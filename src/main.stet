@@ -1,9 +1,10 @@
-// opthrottle [--summary] RULES TRACE
+// opthrottle [--summary] [--top N] RULES TRACE
 //
 // Reads both files, replays the trace against the rules, and prints the report.
 import cli
 import io
 import system
+import ./bucket { Positive }
 import ./classify
 import ./input { BadLine }
 import ./replay { Replay }
@@ -13,13 +14,14 @@ import ./submissions { Trace, rows_of }
 
 // Replays a trace of I/O submissions against class rules, and reports how long each one waits.
 data Options {
-  rules: cli.File,        // a line for each class: NAME rate=N burst=N [cost=bytes] where FILTER
+  rules: cli.File,        // lines of NAME rate=N burst=N [cost=bytes] [per=COLUMNS] where FILTER
   trace: cli.FileOrDash,  // CSV with time_ns, bytes and other columns, or - for standard input
   summary: Bool,          // leave out the lines about single submissions
+  top: Positive?,         // show only N of each per= rule's classes in the table, and fold the rest
 }
 
 Options is cli.Cli {
-  rules as "RULES", trace as "TRACE", summary as "-s --summary"
+  rules as "RULES", trace as "TRACE", summary as "-s --summary", top as "--top N"
 }
 
 type Failure = bad_rules(BadLine) | bad_trace(BadLine) | read_failed(Text) | write_failed(Text)
@@ -71,14 +73,16 @@ fn Contents.text(self) -> Str {
 
 fn run(options: Options) {
   // A report is only ever of a whole replay, so a mistake in either file prints none.
-  claim before report.write(reported, _, _) {
+  claim before report.write(reported, _, _, _) {
     last replay_texts returned whole and identical(whole, reported)
   }
 
   finished =
     replay_texts(read_file(options.rules.path()).text(), read_file(options.trace.path()).text())
   detail: report.Detail = if options.summary { :summary } else { :full }
-  io.with_stdout(add => report.write(finished, detail, line => add("{line}\n"))) catch e {
+  io.with_stdout(
+    add => report.write(finished, detail, options.top, line => add("{line}\n"))
+  ) catch e {
     fail Failure.write_failed("the report is incomplete: {e}")
   }
 }

@@ -320,7 +320,7 @@ test "damaged input doesn't hang or crash the program" (
   rows: Text = if is_in_rules { example_trace } else { damaged(example_trace, position, new_byte) }
   _ = tasks.isolated(limits: tasks.Limits { cpu: :total(1s), memory: 1 << 28 }, () => {
     finished = replay_texts(rules, rows) catch _ { return }
-    report.write(finished, :full, _ => {})
+    report.write(finished, :full, none, _ => {})
   })
 }
 
@@ -495,6 +495,105 @@ test "per= takes any column, and a name is written as in the unmetered list" wit
   })
 }
 
+test "--top folds the other classes of each rule into one row" with scenarios {
+  rules = """
+    urgent rate=1 burst=1 where priority = 0
+    w rate=1000 burst=10 cost=bytes per=tenant where opcode = "write"
+    r rate=1 burst=1 per=tenant where opcode = "read"
+    """
+  rows = """
+    time_ns,opcode,bytes,priority,tenant
+    0,write,10,4,a
+    0,write,10,4,b
+    0,write,10,4,c
+    0,write,5,4,c
+    0,write,5,4,b
+    0,write,5,4,a
+    0,write,11,4,d
+    0,write,10,0,a
+    0,read,1,4,a
+    """
+  expected = """
+    class            admitted  refused  worst_wait_ns  worst_line
+    urgent                  1        0              0           9
+    w                       6        1        5000000           5
+      w[tenant="a"]         2        0        5000000           7
+      (3 more)              4        1        5000000           5
+    r                       1        0              0          10
+      r[tenant="a"]         1        0              0          10
+
+    Submissions that passed unmetered: 0
+
+    Rules that never matched: 0
+
+    """
+  with_tool(() => {
+    write_file("rules", rules)
+    expect run_command("--summary --top 1 rules -", input: rows)
+      == CommandResult { stdout: expected }
+  })
+}
+
+test "--top changes only the table" with scenarios {
+  rules = """
+    writes rate=1000 burst=1 per=tenant where opcode = "write"
+    """
+  rows = """
+    time_ns,opcode,bytes,tenant
+    0,write,1,db
+    0,write,1,db
+    10,write,1,web
+    """
+  expected = """
+    class                  admitted  refused  worst_wait_ns  worst_line
+    writes                        3        0        1000000           3
+      writes[tenant="db"]         2        0        1000000           3
+      (1 more)                    1        0              0           4
+
+    Admitted by writes[tenant="db"]:
+      line  arrival_ns  admitted_ns  wait_ns
+         2           0            0        0
+         3           0      1000000  1000000
+
+    Admitted by writes[tenant="web"]:
+      line  arrival_ns  admitted_ns  wait_ns
+         4          10           10        0
+
+    Submissions that passed unmetered: 0
+
+    Rules that never matched: 0
+
+    """
+  with_tool(() => {
+    write_file("rules", rules)
+    expect run_command("--top 1 rules -", input: rows) == CommandResult { stdout: expected }
+  })
+}
+
+test "--top folds nothing if there are no more classes than it keeps" with scenarios {
+  with_tool(() => {
+    write_file("rules", "a rate=1 burst=1 per=tenant where true")
+    expect run_command("--top {each(2, 3, Int.max_value())} rules -", input: two_tenants)
+      == run_command("rules -", input: two_tenants)
+  })
+}
+
+test "--top takes a whole number, at least 1" with scenarios {
+  with_tool(() => {
+    result = run_command(
+      each(
+        "--top 0 rules trace",
+        "--top -1 rules trace",
+        "--top 1.5 rules trace",
+        "--top all rules trace",
+        "--top= rules trace",
+        "rules trace --top",
+      )
+    )
+    expect result.exit_code == 2 and result.stdout == "" and result.stderr.contains("--top")
+  })
+}
+
 test "a per= column that the trace lacks is a mistake, even if nothing reaches it" with scenarios {
   with_tool(() => {
     write_file(
@@ -516,7 +615,7 @@ fn run_on(rules: [Rule], rows: [Row], options: Str = "") -> CommandResult {
   run_command("{options} rules -", input: model.trace_text(rows))
 }
 
-fn expect_modeled_report(rules: [Rule], rows: [Row]) {
+fn expect_modeled_report(rules: [Rule], rows: [Row], top: Int? = none) {
   entries = model.entries(rules, rows) catch late {
     expect run_on(rules, rows) == refusal(
       1,
@@ -526,10 +625,11 @@ fn expect_modeled_report(rules: [Rule], rows: [Row]) {
   }
 
   for is_summary in [false, true] {
-    result = run_on(rules, rows, if is_summary { "--summary" } else { "" })
+    detail = if is_summary { "--summary" } else { "" }
+    result = run_on(rules, rows, top.map(count => "{detail} --top {count}") else detail)
     expect result.exit_code == 0 and result.stderr == ""
     expect result.stdout.lines().map(line => line.words().list().join(" "))
-      == model.report(rules, entries, is_summary)
+      == model.report(rules, entries, is_summary, top)
   }
 }
 
@@ -550,7 +650,9 @@ test "one rule's classes are reported as the model's are" (rule: Rule, rows: Lis
     with scenarios {
   with_tool(() => {
     only = Rule { ..rule.small().coarse(), condition: :anything }
-    expect_modeled_report([only], rows.map(row => row.small()))
+    for top in [none, some(1), some(3)] {
+      expect_modeled_report([only], rows.map(row => row.small()), top)
+    }
   })
 }
 
@@ -621,5 +723,30 @@ test "the printed counts, waits and lines read back, and keep the rules" (
     }
 
     expect reported.sorted() == List.filled_by(rows.size, at => at + 2)
+  })
+}
+
+test "the printed rows under a rule add up to its row, with or without --top" (
+  drawn_rules: List<Rule>,
+  drawn_rows: List<Row>,
+  top: u8?,
+) with scenarios {
+  rules = drawn_rules.map(rule => rule.small())
+  options = top.map(count => "--top {1 + count % 4}") else ""
+  with_tool(() => {
+    table = read_table(run_on(rules, drawn_rows.map(row => row.small()), options).stdout)
+    for i, rule in rules {
+      at = table.find_where(row => row.name == "c{i}") else panic("every rule has a row")
+      under = table[at + 1..(table.find_where(row => row.name == "c{i + 1}") else table.size)]
+      if rule.per.is_empty() {
+        expect under.is_empty()
+        continue
+      }
+
+      expect table[at].admitted == under.sum(row => row.admitted)
+      expect table[at].refused == under.sum(row => row.refused)
+      expect table[at].worst
+        == under.filter_map(row => row.worst).min_by(((wait, line)) => (-wait, line))
+    }
   })
 }

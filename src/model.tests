@@ -290,16 +290,17 @@ fn is_allowed(rule: Rule, ahead: [Entry], row: Row, time: Int) -> Bool {
 // ## The report
 
 // The report's lines, with one space between words.
-pub fn report(rules: [Rule], all: [Entry], is_summary: Bool) -> List<Text> {
+pub fn report(rules: [Rule], all: [Entry], is_summary: Bool, top: Int?) -> List<Text> {
   var totals: List<Text> = ["class admitted refused worst_wait_ns worst_line"]
   var notes = List<Text>(), details = List<Text>(), unmatched = List<Text>()
   for i, rule in rules {
     taken = all.filter(entry => entry.rule == i)
     totals.push(table_row("c{i}", taken))
-    for class in in_table_order(taken) {
+    names = in_table_order(taken)
+    if not rule.per.is_empty() { totals += class_rows(names, taken, top else names.size) }
+    for class in names {
       own = taken.filter(entry => entry.class == class)
       admitted = own.filter(entry => entry.time is not none)
-      if not rule.per.is_empty() { totals.push(table_row(class, own)) }
       notes += backward_note(class, admitted)
       details += class_details(class, rule, admitted, own.filter(entry => entry.time is none))
     }
@@ -326,6 +327,13 @@ fn table_row(name: Str, entries: [Entry]) -> Text {
   worst = admitted.first_where(entry => admitted.all(other => other.wait() <= entry.wait()))
   worst_cells = worst.map(entry => "{entry.wait()} {entry.line}") else "- -"
   "{name} {admitted.size} {entries.size - admitted.size} {worst_cells}"
+}
+
+fn class_rows(names: [Text], taken: [Entry], top: Int) -> List<Text> {
+  kept = names.first_items(top)
+  rows = kept.map(name => table_row(name, taken.filter(entry => entry.class == name)))
+  others = taken.filter(entry => not kept.any(name => entry.class == name))
+  if others.is_empty() { rows } else { rows + [table_row("({names.size - top} more)", others)] }
 }
 
 // A class comes up at its longest wait, or after all waits if it has none. Of the classes that come

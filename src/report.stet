@@ -1,6 +1,7 @@
 // Writes a finished replay as text for a terminal.
 import printf
 import unicode
+import ./bucket { Positive }
 import ./classes { Key }
 import ./meter { Admission, Meter }
 import ./replay { Replay, Unmatched }
@@ -11,10 +12,11 @@ import ./totals { Ranked, Totals }
 // A summary leaves out the lines about single submissions.
 pub type Detail = summary | full
 
-// Passes the report to `print` a line at a time, since it may have millions of them.
-pub fn write<E>(replay: Replay, detail: Detail, print: fn(Str) fails E) {
+// Passes the report to `print` a line at a time, since it may have millions of them. The table
+// has at most `top` classes under each rule.
+pub fn write<E>(replay: Replay, detail: Detail, top: Positive?, print: fn(Str) fails E) {
   ranks = replay.classes.map(classes => totals.rank(classes))
-  for line in class_table(replay, ranks).lines() { print(line) }
+  for line in class_table(replay, ranks, top).lines() { print(line) }
   for_each_class(replay, ranks, (rule, key, meter) => write_note(rule, key, meter, print))
   if detail is :full {
     for_each_class(replay, ranks, (rule, key, meter) => write_lists(rule, key, meter, print))
@@ -48,18 +50,22 @@ fn class_name(rule: Rule, key: Key) -> Text {
   if rule.per.is_empty() { rule.name } else { "{rule.name}[{describe_cells(rule.per, key)}]" }
 }
 
-fn class_table(replay: Replay, ranks: [List<Ranked>]) -> Text {
-  var rows: List<List<Text>> = [["class", "admitted", "refused", "worst_wait_ns", "worst_line"]]
+fn class_table(replay: Replay, ranks: [List<Ranked>], top: Positive?) -> Text {
+  var cells: List<List<Text>> = [["class", "admitted", "refused", "worst_wait_ns", "worst_line"]]
   for i, rule in replay.rules {
-    rows.push(table_row(rule.name, totals.total(ranks[i])))
+    rows = totals.rows(ranks[i], top)
+    cells.push(table_row(rule.name, rows.rule))
     if rule.per.is_empty() { continue }
-    for class in ranks[i] {
+
+    for class in rows.kept {
       key = replay.classes[i].meters.key_at(class.position)
-      rows.push(table_row("  {class_name(rule, key)}", class.totals))
+      cells.push(table_row("  {class_name(rule, key)}", class.totals))
     }
+
+    if rows.folded is some(rest) { cells.push(table_row("  ({rest.count} more)", rest.totals)) }
   }
 
-  unicode.format_table(rows, [:left, :right, :right, :right, :right])
+  unicode.format_table(cells, [:left, :right, :right, :right, :right])
 }
 
 fn table_row(take name: Text, numbers: Totals) -> List<Text> {

@@ -1,4 +1,5 @@
 // Works out the numbers in the report's table, and the order of a rule's classes.
+import ./bucket { Positive }
 import ./classes { Classes }
 import ./meter { Admission }
 
@@ -67,7 +68,7 @@ spec fn is_no_worse(part: Admission?, whole: Admission?) -> Bool {
   waited(a) < waited(b) or (waited(a) == waited(b) and a.charge.line >= b.charge.line)
 }
 
-pub fn total(classes: [Ranked]) -> Totals {
+fn total(classes: [Ranked]) -> Totals {
   claim adds_up(classes.map(class => class.totals), result)
 
   Totals {
@@ -77,4 +78,42 @@ pub fn total(classes: [Ranked]) -> Totals {
       .filter_map(class => class.totals.worst)
       .max_by(worst => (worst.wait(), -worst.charge.line)),
   }
+}
+
+// One row that stands for `count` classes.
+pub data Folded { count: Size, totals: Totals }
+
+// A rule's own row, and the rows that go under it.
+pub data Rows { rule: Totals, kept: [Ranked], folded: Folded? }
+
+// Keeps the first `top` classes, or all if it's none, and folds the rest into one row.
+pub fn rows(classes: [Ranked], top: Positive?) -> Rows {
+  claim result.kept == classes[..min(top else classes.size, classes.size)]
+  claim adds_up(classes.map(class => class.totals), result.rule)
+  claim {
+    rest = classes[result.kept.size..].map(class => class.totals)
+    if result.folded is some(folded) {
+      folded.count == rest.size and rest.size > 0 and adds_up(rest, folded.totals)
+    } else {
+      rest.is_empty()
+    }
+  }
+
+  // The rows under a rule add up to its row.
+  claim adds_up(result.under(), result.rule)
+
+  kept = classes.first_items(top else classes.size)
+  rest = classes[kept.size..]
+  folded: Folded? = if rest.is_empty() {
+    none
+  } else {
+    Folded { count: rest.size, totals: total(rest) }
+  }
+
+  Rows { rule: total(classes), kept, folded }
+}
+
+spec fn Rows.under(self) -> [Totals] {
+  kept = @kept.map(class => class.totals)
+  if @folded is some(folded) { kept + [folded.totals] } else { kept }
 }
