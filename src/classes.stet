@@ -51,7 +51,13 @@ pub fn Classes.offer(edit self, key: Key, charge: Charge) {
     == if succeeds { old @offered + [KeyedCharge { key, charge }] } else { old @offered }
   claim is_offered_to(old self, key, charge, self, succeeds)
 
-  @meters.get_or_insert_by(key, () => Meter.new(@limit)).offer(charge)
+  // Hashing its empty key each time would slow down a rule that has no `per=`.
+  if @meters.size == 1 and @meters.key_at(0) == key {
+    @meters.value_at(0).offer(charge)
+  } else {
+    @meters.get_or_insert_by(key, () => Meter.new(@limit)).offer(charge)
+  }
+
   @offered = proof_only(@offered + [KeyedCharge { key, charge }])
 }
 

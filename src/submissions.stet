@@ -197,6 +197,7 @@ pub fn Trace.next(edit self) -> Submission? {
 
   line = @reader.line
   var fields = filters.Record(), position = 0
+  fields.reserve(@columns.size)
   for name, kind in @columns {
     invariant position + _rest.size() == @columns.size
     invariant every i, column in @columns.entry_list()[..position] {
