@@ -30,6 +30,9 @@ expect_line 'a long list' '^Admitted by a:$'
 { printf time_ns,bytes; repeat ',c%d'; printf '\n0,0'; repeat ',%d'; echo; } > trace
 expect_line 'many columns' " c$n=\"$n\"\$"
 
+{ printf 'a rate=1 burst=1 per=bytes'; repeat ',c%d'; echo ' where true'; } > rules
+expect_line 'many columns in per=' " c$n=\"$n\"]:\$"
+
 echo "a rate=1 burst=1 where tenant like '%1%2%3%x' or tenant contains '1 x'" > rules
 { printf 'time_ns,bytes,tenant\n0,0,"'; repeat '""%d '; echo 'end"'; } > trace
 expect_line 'a long cell' "\"$n end\"\$"
