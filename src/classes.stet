@@ -1,4 +1,6 @@
 // The classes that one rule stands for, each with a meter of its own.
+part proofs/classes
+
 import ./bucket { Bucket, Limit }
 import ./meter { Charge, Meter, is_offered }
 import ./submissions { Cell }
@@ -9,7 +11,7 @@ pub type Key = List<Cell>
 
 pub spec data KeyedCharge { key: List<Cell>, charge: Charge }
 
-// A class begins with its first submission, so `meters` is in the order of those.
+// A class begins with its first submission.
 pub type Classes {
   pub readonly limit: Limit,
   pub readonly meters: Map<Key, Meter> = Map(),
@@ -22,20 +24,32 @@ pub type Classes {
   // Every submission has a class, and every class has a submission.
   claim every each in @offered { @meters.has(each.key) }
   claim every _, meter in @meters { not meter.is_unused() }
+  // The classes are in the order of their first submissions.
+  claim every later in 0..@meters.size, earlier in 0..later {
+    first_with(@meters.key_at(earlier), @offered) < first_with(@meters.key_at(later), @offered)
+  }
   // No submission is lost or listed twice.
   claim every line: Size {
     @times_listed(line) == @offered.count(each => each.charge.line == line)
   }
 
 pub spec fn charges_with(key: [Cell], offered: [KeyedCharge]) -> [Charge] {
+  opaque
   offered.filter(each => each.key == key).map(each => each.charge)
 }
 
+spec fn first_with(key: [Cell], offered: [KeyedCharge]) -> Int {
+  offered.find_where(each => each.key == key) else offered.size
+}
+
 pub spec fn Classes.times_listed(self, line: Int) -> Int {
-  @meters.values().sum(meter => {
-    meter.admitted.count(admission => admission.charge.line == line)
-      + meter.refused.count(charge => charge.line == line)
-  })
+  @meters.values().sum(meter => times_in(meter, line))
+}
+
+spec fn times_in(meter: Meter, line: Int) -> Int {
+  opaque
+  meter.admitted.count(admission => admission.charge.line == line)
+    + meter.refused.count(charge => charge.line == line)
 }
 
 pub fn Classes.new(limit: Limit) -> Classes {
@@ -51,11 +65,23 @@ pub fn Classes.offer(edit self, key: Key, charge: Charge) {
     == if succeeds { old @offered + [KeyedCharge { key, charge }] } else { old @offered }
   claim is_offered_to(old self, key, charge, self, succeeds)
 
+  proof charges_with_grow(@offered, KeyedCharge { key, charge })
+  proof no_key_no_charges(@offered, key)
+
   // Hashing its empty key each time would slow down a rule that has no `per=`.
-  if @meters.size == 1 and @meters.key_at(0) == key {
-    @meters.value_at(0).offer(charge)
-  } else {
-    @meters.get_or_insert_by(key, () => Meter.new(@limit)).offer(charge)
+  is_only_class = @meters.size == 1 and @meters.key_at(0) == key
+  position = if is_only_class { 0 } else { @meters.position_or_insert(key, Meter.new(@limit)) }
+  spec before = @meters
+  prove every line: Size {
+    before.values().sum(meter => times_in(meter, line)) == (old self).times_listed(line)
+  }
+
+  @meters.value_at(position).offer(charge)
+  proof one_more_is_listed(before.value_at(position), charge, @meters.value_at(position))
+  prove every line: Size {
+    @meters.values().sum(meter => times_in(meter, line))
+      == before.values().sum(meter => times_in(meter, line))
+        + if charge.line == line { 1 } else { 0 }
   }
 
   @offered = proof_only(@offered + [KeyedCharge { key, charge }])

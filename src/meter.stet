@@ -1,4 +1,6 @@
 // One class's bucket, and what became of each submission that was charged to it.
+part proofs/meter
+
 import ./bucket { Bucket, Limit, Nanoseconds, Tokens, parts_per_token }
 
 // A submission, as its class sees it. `line` is its line in the trace.
@@ -113,6 +115,15 @@ pub spec fn Meter.was_offered(self, charges: [Charge]) -> Bool {
   @admitted.map(admission => admission.charge)
       == charges.filter(charge => charge.cost <= @bucket.limit.burst)
     and @refused == charges.filter(charge => charge.cost > @bucket.limit.burst)
+}
+
+// A class's limit and its own charges decide when each leaves, so nothing else can affect a wait.
+pub proof fn charges_decide_waits(a: Meter, b: Meter, charges: [Charge]) {
+  require a.bucket.limit == b.bucket.limit and a.was_offered(charges) and b.was_offered(charges)
+
+  claim a.admitted == b.admitted and a.refused == b.refused
+
+  first_admissions_agree(a, b, a.admitted.size)
 }
 
 pub fn Meter.is_unused(self) -> Bool { @admitted.is_empty() and @refused.is_empty() }

@@ -2,7 +2,7 @@
 part proofs/replay
 
 import ./bucket { Nanoseconds, Tokens }
-import ./classes { Classes, Key, KeyedCharge, charges_with, is_offered_to }
+import ./classes { Classes, Key, KeyedCharge, charges_with, is_offered_to, no_key_no_charges }
 import ./classify { first_match, is_first_match, is_match, passes, rule_of }
 import ./input { BadLine }
 import ./meter { Charge, Meter }
@@ -108,19 +108,22 @@ pub spec fn Replay.is_replay_of(
 pub proof fn class_has_just_its_own(replay: Replay, rule: Size, key: Key) {
   require rule < replay.rules.size
 
-  claim {
-    own = replay.submitted.filter(each => {
-      rule_of(replay.rules, each) == rule and each.cells_in(replay.rules[rule].per) == key
-    })
-
-    if replay.classes[rule].meters.get(key) is some(meter) {
-      not own.is_empty()
-        and meter.bucket.limit == replay.rules[rule].limit
-        and meter.was_offered(own.map(each => charge_for(replay.rules, rule, each).charge))
-    } else {
-      own.is_empty()
-    }
+  spec own = own_charges(replay.rules, rule, key, replay.submitted)
+  claim if replay.classes[rule].meters.get(key) is some(meter) {
+    not own.is_empty() and meter.bucket.limit == replay.rules[rule].limit and meter.was_offered(own)
+  } else {
+    own.is_empty()
   }
+
+  charges_split(replay.rules, rule, key, replay.submitted)
+  no_key_no_charges(replay.classes[rule].offered, key)
+}
+
+spec fn own_charges(rules: [Rule], position: Int, key: Key, submissions: [Submission]) -> [Charge] {
+  opaque
+  submissions
+    .filter(each => rule_of(rules, each) == position and key_for(rules, position, each) == key)
+    .map(each => charge_for(rules, position, each).charge)
 }
 
 // No submission leaves after one of its class that's further down the trace.

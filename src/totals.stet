@@ -58,7 +58,7 @@ spec fn waited(admission: Admission) -> Int { admission.time - admission.charge.
 pub spec fn adds_up(rows: [Totals], whole: Totals) -> Bool {
   whole.admitted == rows.sum(row => row.admitted)
     and whole.refused == rows.sum(row => row.refused)
-    and (whole.worst is none or any row in rows { row.worst == whole.worst })
+    and (whole.worst is none or any row in rows { is_no_worse(whole.worst, row.worst) })
     and every row in rows { is_no_worse(row.worst, whole.worst) }
 }
 
@@ -110,7 +110,18 @@ pub fn rows(classes: [Ranked], top: Positive?) -> Rows {
     Folded { count: rest.size, totals: total(rest) }
   }
 
-  Rows { rule: total(classes), kept, folded }
+  rule = total(classes)
+  spec all = classes.map(class => class.totals)
+  prove all[..kept.size] == kept.map(class => class.totals)
+  prove all[kept.size..] == rest.map(class => class.totals)
+  proof folding_keeps_totals(all, kept.size, folded?.totals, rule)
+  Rows { rule, kept, folded }
+}
+
+proof fn folding_keeps_totals(all: [Totals], kept: Int, folded: Totals?, whole: Totals) {
+  require 0 <= kept <= all.size and adds_up(all, whole)
+
+  claim if folded is some(row) and adds_up(all[kept..], row) { adds_up(all[..kept] + [row], whole) }
 }
 
 spec fn Rows.under(self) -> [Totals] {

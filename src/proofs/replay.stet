@@ -12,6 +12,12 @@ proof fn charges_grow(rules: [Rule], done: [Submission], next: Submission) {
   }
 }
 
+proof fn charges_split(rules: [Rule], rule: Int, key: Key, all: [Submission]) {
+  claim charges_with(key, charges(rules, rule, all)) == own_charges(rules, rule, key, all)
+
+  if all.size > 0 { charges_split(rules, rule, key, all[..all.size - 1]) }
+}
+
 // A submission that doesn't pass a rule's filter is no loss to it.
 proof fn losses_grow(replay: Replay, next: Submission) {
   claim every i in 0..replay.rules.size {
