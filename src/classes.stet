@@ -1,7 +1,7 @@
 // The classes that one rule stands for, each with a meter of its own.
 part proofs/classes
 
-import ./bucket { Bucket, Limit }
+import ./bucket { Limit }
 import ./meter { Charge, Meter, is_offered }
 import ./submissions { Cell }
 
@@ -97,9 +97,11 @@ pub spec fn is_offered_to(
   is_paid: Bool,
 ) -> Bool {
   was = before.meters.get(key) else Meter.new(before.limit)
-  (every other: Key {
+  are_others_alone = every other: Key {
     other == key or after.meters.get(other) == before.meters.get(other)
-  })
+  }
+
+  are_others_alone
     and if is_paid {
       after.meters.get(key) is some(now) and is_offered(was, charge, now)
     } else {

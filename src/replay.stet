@@ -2,7 +2,7 @@
 part proofs/replay
 
 import ./bucket { Nanoseconds, Tokens }
-import ./classes { Classes, Key, KeyedCharge, charges_with, is_offered_to, no_key_no_charges }
+import ./classes { Classes, Key, KeyedCharge, charges_with, is_offered_to }
 import ./classify { first_match, is_first_match, is_match, passes, rule_of }
 import ./input { BadLine }
 import ./meter { Charge, Meter }
@@ -116,7 +116,6 @@ pub proof fn class_has_just_its_own(replay: Replay, rule: Size, key: Key) {
   }
 
   charges_split(replay.rules, rule, key, replay.submitted)
-  no_key_no_charges(replay.classes[rule].offered, key)
 }
 
 spec fn own_charges(rules: [Rule], position: Int, key: Key, submissions: [Submission]) -> [Charge] {
@@ -229,6 +228,20 @@ fn Replay.submit(edit self, submission: Submission) {
   prove every i in 0..position { not is_match(@rules[i], submission) }
   note_shadows(edit @shadows, @rules, @classes, submission, position, key)
   proof losses_are_noted(old self, submission, position, key, @shadows)
+
+  // So do these, which take the earlier rules and the later ones in turn.
+  prove every i in 0..position {
+    if (old @classes)[i].is_unused() {
+      is_first_loss(@rules, i, @submitted + [submission], @shadows.get(i))
+    }
+  }
+
+  prove every i in position + 1..@rules.size {
+    if (old @classes)[i].is_unused() {
+      is_first_loss(@rules, i, @submitted + [submission], @shadows.get(i))
+    }
+  }
+
   @submitted = proof_only(@submitted + [submission])
 }
 

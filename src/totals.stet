@@ -110,18 +110,7 @@ pub fn rows(classes: [Ranked], top: Positive?) -> Rows {
     Folded { count: rest.size, totals: total(rest) }
   }
 
-  rule = total(classes)
-  spec all = classes.map(class => class.totals)
-  prove all[..kept.size] == kept.map(class => class.totals)
-  prove all[kept.size..] == rest.map(class => class.totals)
-  proof folding_keeps_totals(all, kept.size, folded?.totals, rule)
-  Rows { rule, kept, folded }
-}
-
-proof fn folding_keeps_totals(all: [Totals], kept: Int, folded: Totals?, whole: Totals) {
-  require 0 <= kept <= all.size and adds_up(all, whole)
-
-  claim if folded is some(row) and adds_up(all[kept..], row) { adds_up(all[..kept] + [row], whole) }
+  Rows { rule: total(classes), kept, folded }
 }
 
 spec fn Rows.under(self) -> [Totals] {

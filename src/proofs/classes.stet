@@ -12,7 +12,7 @@ proof fn charges_with_grow(done: [KeyedCharge], next: KeyedCharge) {
   }
 }
 
-pub proof fn no_key_no_charges(offered: [KeyedCharge], key: Key) {
+proof fn no_key_no_charges(offered: [KeyedCharge], key: Key) {
   claim charges_with(key, offered).is_empty() == every each in offered { each.key != key }
 }
 
