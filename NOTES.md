@@ -65,7 +65,6 @@ here holds for both kinds.
   are checked.
 - A class's name has its values as the unmetered list writes them, and `null` for an empty cell.
   Control characters are replaced there too, so two classes that differ only in those look alike.
-- A `per=` rule has no lists or note of its own. Its classes have theirs, in the table's order, even
-  those that `--top` folds away.
+- The classes that `--top` folds away keep their lists and notes. Its N goes up to 2^63 - 1.
 - A `per=` rule that was no submission's first match has no classes, and so no rows under it.
 - The first mistake ends the run, and no report is printed.

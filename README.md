@@ -30,8 +30,8 @@ written. If a file isn't UTF-8, it names the line of the first bad byte. Ten mil
 take about 13 seconds and 750 MB, or 1.2 GB if all are unmetered.
 
 ## The rules
-Each line is a class, and the first whose filter a submission passes is the one that's charged.
-Blank lines, and lines that begin with `#`, are skipped.
+Each line is a rule, and the first whose filter a submission passes is the one that's charged. A
+rule is one class, unless it has `per=`. Blank lines, and lines that begin with `#`, are skipped.
 
     urgent  rate=1000    burst=2                 where priority <= 1
     writes  rate=1048576 burst=131072 cost=bytes where opcode = "write"
@@ -51,6 +51,33 @@ Blank lines, and lines that begin with `#`, are skipped.
 - An empty cell is null, so no cell is an empty text, and `""` or `''` in a filter is a mistake.
   Write `tenant = null` or `tenant != null`.
 
+## A bucket for each tenant
+With `per=`, a rule stands for a class for each value of a column, so one tenant's flood doesn't
+hold up the others. If `web` sends one write and then `db` sends three, all at once:
+
+    $ cat rules.txt
+    writes rate=1000 burst=1 per=tenant where opcode = "write"
+    $ out/opthrottle --summary rules.txt trace.csv
+    class                   admitted  refused  worst_wait_ns  worst_line
+    writes                         4        0        2000000           5
+      writes[tenant="db"]          3        0        2000000           5
+      writes[tenant="web"]         1        0              0           2
+
+- Each class has its own queue and its own full bucket, with the rule's rate, burst and cost.
+  **Nothing caps the sum of a rule's classes,** so 200 tenants can get 200 times its rate.
+- `per=tenant,priority` makes a class for each combination, such as
+  `writes[tenant="db" priority=4]`. Any column will do if its name has no space or comma. Leave off
+  `:int`.
+- Values are equal as they are for a filter's `=`: `db` isn't `DB`, and in a number column `07` is
+  `7`. An empty cell is a value of its own, as in `writes[tenant=null]`.
+- The rule's row has its classes' totals and their worst wait, with the lowest line on a tie. Below
+  it, the longest worst wait comes first, and classes that admitted nothing come last. Ties go to
+  the class whose first submission is higher in the trace. Lists and notes are in that order too.
+- `--top N` keeps the first N class rows under each rule, and folds the rest into one, such as
+  `(197 more)`. It changes only the table.
+
+Two million submissions among 100,000 tenants take about 2 seconds and 200 MB.
+
 ## The trace
 It's CSV with a header, and a row for each submission.
 
@@ -67,44 +94,51 @@ a quoted cell, as in `1, "x"`, two columns with no name, and a single byte that 
 ## What's proved
 For any trace that's replayed to its end, with any rates, bursts and times:
 - Every row below the header is replayed once, in order, with the values that are in its cells.
-- Each is charged to the first class whose filter it passes, and to no other. With no such class,
-  it's unmetered. It's refused if it costs more than the burst, and otherwise admitted.
+- Each is charged to one class of the first rule whose filter it passes, and to no other. With no
+  such rule, it's unmetered. It's refused if it costs more than the burst, and otherwise admitted.
+- Two share a bucket if and only if they have the same first match and are equal in each of its
+  `per=` columns. A class's waits are decided by its rate, its burst and its own submissions alone.
 - Each is in just one of the lists of admitted, refused and unmetered submissions, and those lists
   have nothing else.
-- A replay starts with full buckets and empty lists. A bucket never holds more tokens than its
+- Each class starts with a full bucket and empty lists. A bucket never holds more tokens than its
   burst, or fewer than zero.
 - No submission is admitted before its arrival time, and those of one class leave in trace order.
 - In no stretch of time does a class get more than its burst plus what its rate refills.
 - No submission could have been admitted a nanosecond sooner without breaking one of those rules.
 - A class's worst is the first of its submissions that waited longest. Its note about time going
   backward is for the first admitted one that arrived before the one ahead of it.
+- A rule's classes are ranked in the order that's given above, each once and with its own numbers.
+  The rule's row has their totals and their worst wait, and a folded row has those of the classes
+  past the first N. The rows under a rule add up to its row, with or without `--top`.
 - The rules that never matched are just those that were no submission's first match, in rule order.
   One is shadowed if and only if a submission passes its filter. The first such submission is the
-  one that's named, with the earlier class that took it.
+  one that's named, with the class of an earlier rule that took it.
 
 A replay only stops early if a row can't be read, or an admission would come after 2^63 - 1 ns.
 Then no report is printed. It never starts unless the filters have been checked. A filter with
-an empty text in it never gets as far as a report.
+an empty text in it never gets as far as a report, and nor does a `per=` with a column that the
+trace lacks.
 
 A file's bytes are taken as text, unchanged, if and only if they're UTF-8. Otherwise the line that's
 found is the first with a bad byte.
 
-The other proofs begin at the classes and the columns as they were read, and end at the lists that
-the report is printed from. They take the CSV library's claims about a text's rows as given, and
-whether a submission passes a filter is the filter library's answer.
+The other proofs begin at the rules and the columns as they were read, and end at the lists and rows
+that the report is printed from. They take the CSV library's claims about a text's rows as given,
+and whether a submission passes a filter is the filter library's answer.
 
 ## What's only tested
-- Reading the two files, the rules and the trace's header, and checking the filters against its
-  columns. That includes accepting every text that isn't empty.
+- Reading the command line, the two files, the rules and the trace's header, and checking the
+  filters against its columns. That includes accepting every text that isn't empty.
 - Which rows count as mistakes, and which line each row is on.
 - That filters mean what this page says.
-- Printing the report, with its counts, its waits and the fields of unmetered submissions.
+- Printing the report, with its counts, its waits, the names of classes and the fields of unmetered
+  submissions. That includes putting each row, list and note in its place.
 - Printing the messages, with their files and lines.
 
-The tests draw rules and traces, with filters on every kind of column and with empty cells. They
-compare replays with two models in [src/model.tests](src/model.tests). One steps a nanosecond at a
-time, and the other takes any numbers up to 2^63 - 1. They also compare each printed line with the
-model's, and read the printed numbers and fields back. Scripts run a million submissions through the
-built program, and 300,000 rules or columns.
+The tests draw rules and traces, with filters and `per=` on every kind of column and with empty
+cells. They compare replays with two models in [src/model.tests](src/model.tests). One steps a
+nanosecond at a time, and the other takes any numbers up to 2^63 - 1. They also compare each printed
+line with the model's, and read the printed numbers and fields back. Scripts run two million
+submissions among 100,000 tenants through the built program, and 300,000 rules or columns.
 
 That a filter has an answer for a row is tested, and checked on every call.
