@@ -495,6 +495,18 @@ test "per= takes any column, and a name is written as in the unmetered list" wit
   })
 }
 
+test "an invisible mark in a class's name shows in the table, as it does in the lists"
+    with scenarios {
+  name = "a[tenant=\"db\u{fffd}\"]"
+  with_tool(() => {
+    write_file("rules", "a rate=1 burst=1 per=tenant where true")
+    rows = "time_ns,bytes,tenant\n0,0,db\n0,0,db{each("\u{200e}", "\u{200f}", "\u{61c}")}\n"
+    printed = run_command("rules -", input: rows).stdout.lines()
+    expect printed.has("Admitted by {name}:")
+    expect printed[3].starts_with("  {name}  ")
+  })
+}
+
 test "--top folds the other classes of each rule into one row" with scenarios {
   rules = """
     urgent rate=1 burst=1 where priority = 0

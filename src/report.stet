@@ -59,7 +59,9 @@ fn class_table(replay: Replay, ranks: [List<Ranked>], top: Positive?) -> Text {
 
     for class in rows.kept {
       key = replay.classes[i].meters.key_at(class.position)
-      cells.push(table_row("  {class_name(rule, key)}", class.totals))
+
+      // The table would drop a direction mark, and so one tenant could pass for another.
+      cells.push(table_row("  {safe(class_name(rule, key))}", class.totals))
     }
 
     if rows.folded is some(rest) { cells.push(table_row("  ({rest.count} more)", rest.totals)) }
