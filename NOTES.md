@@ -12,7 +12,8 @@ here holds for both kinds.
 3. A submission is never admitted before its arrival time.
 4. Submissions of one class leave in their trace order.
 5. In no stretch of time does a class get more than its burst plus what its rate refills.
-6. No submission waits longer than its bucket and those ahead of it make it.
+6. No submission waits longer than its bucket, those ahead of it and the tick make it: none misses
+   its arrival, or a tick, at which it could have left.
 7. Every submission is reported once: as admitted, refused or unmetered.
 8. A rule is listed as never matched if and only if it was no submission's first match.
 9. A filter with an empty text in it never gets as far as a report.
@@ -21,6 +22,8 @@ here holds for both kinds.
     each of its `per=` columns.
 12. No class's waits depend on another class's submissions.
 13. The rows under a rule add up to that rule's row, with or without `--top`.
+14. Every admission is at the submission's arrival or on a tick.
+15. Without `--tick`, every nanosecond is a tick, so the report is the same as with `--tick 1`.
 
 ## Other rules
 - A submission costs one token, or one for each byte if its rule says `cost=bytes`.
@@ -31,8 +34,13 @@ here holds for both kinds.
   which that happens to an admitted one.
 - If earlier rules took everything that passes a rule's filter, it's listed with the rules that
   never matched, and marked as shadowed.
-- The clock ticks in whole nanoseconds, as the kernel's will, and each admission is rounded up to
-  one, even where that adds up along a queue.
+- The clock counts whole nanoseconds, as the kernel's will, and each admission is rounded up to one,
+  even where that adds up along a queue.
+- With `--tick`, tokens are taken when a submission leaves, and the bucket still stops at its burst
+  until then, as rules 2 and 5 require. So a tick lets out at most a burst, and a class that refills
+  more than that between ticks gets less than its rate.
+- One that waits only for its turn also leaves on a tick, even if it's free, or the one ahead of it
+  left between ticks and time went backward. Several can leave on the same tick.
 - A trace that isn't strict CSV in UTF-8 is refused, and never repaired.
 - Waiting is for tokens and for earlier submissions of the same class. The device itself takes no
   time, and classes don't hold each other up.
@@ -57,7 +65,7 @@ here holds for both kinds.
 - The unmetered list writes a text as a filter does, with a backslash before a quote or a backslash.
   A column's name is in backticks if it has a space, an `=`, a quote or a backtick.
 - Numbers go up to 2^63 - 1. An admission later than that many nanoseconds is a mistake in the
-  trace.
+  trace, even if only its tick is that late.
 - `per=` can name any column that has no space or comma in its name, even `time_ns` or `bytes`. The
   name is taken as it's written, so backticks don't quote it, and the column with no name is out.
 - It's a mistake in the rules if `per=` is given twice, or a name in it is empty, repeated or not in
