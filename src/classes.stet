@@ -70,7 +70,7 @@ pub fn Classes.offer(edit self, key: Key, charge: Charge) {
 
   // Hashing its empty key each time would slow down a rule that has no `per=`.
   is_only_class = @meters.size == 1 and @meters.key_at(0) == key
-  position = if is_only_class { 0 } else { @meters.position_or_insert(key, Meter.new(@limit)) }
+  position = if is_only_class { 0 } else { @meters.position_or_insert(key, Meter.new(@limit, 1)) }
   spec before = @meters
   prove every line: Size {
     before.values().sum(meter => times_in(meter, line)) == (old self).times_listed(line)
@@ -96,7 +96,7 @@ pub spec fn is_offered_to(
   after: Classes,
   is_paid: Bool,
 ) -> Bool {
-  was = before.meters.get(key) else Meter.new(before.limit)
+  was = before.meters.get(key) else Meter.new(before.limit, 1)
   are_others_alone = every other: Key {
     other == key or after.meters.get(other) == before.meters.get(other)
   }
@@ -105,8 +105,7 @@ pub spec fn is_offered_to(
     and if is_paid {
       after.meters.get(key) is some(now) and is_offered(was, charge, now)
     } else {
-      charge.cost <= before.limit.burst
-        and not was.bucket.can_pay(charge.cost, charge.arrival, Int.max_value())
+      charge.cost <= before.limit.burst and was.bucket.can_never_pay(charge.cost, charge.arrival)
     }
 }
 

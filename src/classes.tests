@@ -26,7 +26,7 @@ test "a class fares just as it would with no other class" (drawn: List<(Bool, Bo
   })
 
   for key, meter in offered(submissions).meters {
-    var alone = Meter.new(one_a_nanosecond)
+    var alone = Meter.new(one_a_nanosecond, 1)
     for line, (other, arrival, cost) in submissions {
       if other == key { alone.offer(Charge { line, arrival, cost }) }
     }

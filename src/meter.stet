@@ -1,7 +1,7 @@
 // One class's bucket, and what became of each submission that was charged to it.
 part proofs/meter
 
-import ./bucket { Bucket, Limit, Nanoseconds, Tokens, parts_per_token }
+import ./bucket { Bucket, Limit, Nanoseconds, Positive, Tokens, parts_per_token }
 
 // A submission, as its class sees it. `line` is its line in the trace.
 pub data Charge { line: Size, arrival: Nanoseconds, cost: Tokens }
@@ -20,6 +20,10 @@ pub type Meter {
   claim every admission in @admitted {
     admission.charge.arrival <= admission.time <= @bucket.last_debit
   }
+  // Every admission is at the submission's arrival or on a tick.
+  claim every admission in @admitted {
+    admission.time == admission.charge.arrival or admission.time % @bucket.tick == 0
+  }
   // Submissions leave in the order in which they were offered.
   claim every i in 1..@admitted.size { @admitted[i - 1].time <= @admitted[i].time }
   // In no stretch of time does the class get more than its burst plus what its rate refills.
@@ -32,8 +36,10 @@ pub type Meter {
     spent(@admitted[i..]) + @bucket.level
       <= allowance(@bucket.limit, @bucket.last_debit - @admitted[i].time)
   }
-  // No submission could have left a nanosecond sooner without breaking one of those rules.
-  claim every last in 0..@admitted.size { is_earliest(@bucket.limit, @admitted[..last + 1]) }
+  // No submission could have left any sooner without breaking one of those rules.
+  claim every last in 0..@admitted.size {
+    is_earliest(@bucket.limit, @bucket.tick, @admitted[..last + 1])
+  }
   // That stays true because the bucket starts full, and then holds all that some stretch allows.
   claim if @admitted.last() is some(latest) {
     @bucket.last_debit == latest.time and any i in 0..@admitted.size {
@@ -44,16 +50,21 @@ pub type Meter {
     @bucket.level == allowance(@bucket.limit, 0) and @bucket.last_debit == 0
   }
 
-// Whether the last of these left as it arrived, or with the one ahead of it, or else as soon as the
-// stretch since some earlier admission allowed.
-spec fn is_earliest(limit: Limit, admissions: [Admission]) -> Bool {
+// Whether the last of these missed no chance to leave, as it arrived or on a tick.
+spec fn is_earliest(limit: Limit, tick: Positive, admissions: [Admission]) -> Bool {
   latest = admissions.last() else return true
+  every time in latest.charge.arrival..latest.time {
+    if time == latest.charge.arrival or time % tick == 0 { is_too_soon(limit, admissions, time) }
+  }
+}
+
+// Whether the last of these, by leaving at `time`, would overtake the one ahead of it, or take more
+// than the stretch since some earlier admission allows.
+spec fn is_too_soon(limit: Limit, admissions: [Admission], time: Int) -> Bool {
   ahead = admissions.size - 1
-  latest.time == latest.charge.arrival
-    or (ahead > 0 and latest.time == admissions[ahead - 1].time)
-    or any first in 0..ahead {
-      spent(admissions[first..]) > allowance(limit, latest.time - 1 - admissions[first].time)
-    }
+  (ahead > 0 and time < admissions[ahead - 1].time) or any first in 0..ahead {
+    spent(admissions[first..]) > allowance(limit, time - admissions[first].time)
+  }
 }
 
 // These two are in billionths of a token, because a rate is for a second and a time is in
@@ -66,21 +77,19 @@ spec fn allowance(limit: Limit, nanoseconds: Int) -> Int {
   limit.burst * 1_000_000_000 + limit.rate * nanoseconds
 }
 
-pub fn Meter.new(limit: Limit) -> Meter {
-  claim result.bucket == Bucket.full(limit)
+pub fn Meter.new(limit: Limit, tick: Positive) -> Meter {
+  claim result.bucket == Bucket.full(limit, tick)
   claim result.admitted.is_empty() and result.refused.is_empty()
 
-  Meter { bucket: Bucket.full(limit) }
+  Meter { bucket: Bucket.full(limit, tick) }
 }
 
 // Admits the submission as early as it can, or refuses it if even a full bucket couldn't pay.
 pub fn Meter.offer(edit self, charge: Charge) {
-  claim @bucket.limit == old @bucket.limit
+  claim @bucket.limit == old @bucket.limit and @bucket.tick == old @bucket.tick
   claim if succeeds { is_offered(old self, charge, self) }
   claim if fails { self == old self and charge.cost <= @bucket.limit.burst }
-  claim if fails {
-    not (old @bucket).can_pay(charge.cost, charge.arrival, Int.max_value())
-  }
+  claim if fails { (old @bucket).can_never_pay(charge.cost, charge.arrival) }
 
   if charge.cost > @bucket.limit.burst {
     @refused.push(charge)
@@ -92,7 +101,7 @@ pub fn Meter.offer(edit self, charge: Charge) {
 }
 
 // Whether `after` is `before` with just this one submission refused, or admitted and paid for at
-// the first nanosecond that's possible.
+// the first time that's possible.
 pub spec fn is_offered(before: Meter, charge: Charge, after: Meter) -> Bool {
   if charge.cost > before.bucket.limit.burst {
     return after.refused == before.refused + [charge]
@@ -117,9 +126,11 @@ pub spec fn Meter.was_offered(self, charges: [Charge]) -> Bool {
     and @refused == charges.filter(charge => charge.cost > @bucket.limit.burst)
 }
 
-// A class's limit and its own charges decide when each leaves, so nothing else can affect a wait.
+// The tick, a class's limit and its own charges decide when each leaves, so nothing else can affect
+// a wait.
 pub proof fn charges_decide_waits(a: Meter, b: Meter, charges: [Charge]) {
-  require a.bucket.limit == b.bucket.limit and a.was_offered(charges) and b.was_offered(charges)
+  require a.bucket.limit == b.bucket.limit and a.bucket.tick == b.bucket.tick
+  require a.was_offered(charges) and b.was_offered(charges)
 
   claim a.admitted == b.admitted and a.refused == b.refused
 

@@ -1,5 +1,5 @@
 fn offered(limit: Limit, charges: [(Nanoseconds, Tokens)]) -> Meter {
-  var meter = Meter.new(limit)
+  var meter = Meter.new(limit, 1)
   for line, (arrival, cost) in charges { meter.offer(Charge { line, arrival, cost }) }
   meter
 }
@@ -34,10 +34,11 @@ type Small = Int where 1 <= it <= 12
 test "no stretch of time gets more than the burst and the refill" (
   tenths_a_nanosecond: Small,
   burst: Small,
+  tick: Small,
   charges: List<(u8, Small)>,
 ) {
   limit = Limit { rate: tenths_a_nanosecond * 100_000_000, burst }
-  var meter = Meter.new(limit)
+  var meter = Meter.new(limit, each(1, tick))
   for line, (arrival, cost) in charges { meter.offer(Charge { line, arrival, cost }) }
 
   for first in meter.admitted {

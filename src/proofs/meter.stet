@@ -2,7 +2,8 @@
 part of meter
 
 proof fn first_admissions_agree(a: Meter, b: Meter, count: Int) {
-  require a.bucket.limit == b.bucket.limit and 0 <= count <= a.admitted.size
+  require a.bucket.limit == b.bucket.limit and a.bucket.tick == b.bucket.tick
+  require 0 <= count <= a.admitted.size
   require a.admitted.map(each => each.charge) == b.admitted.map(each => each.charge)
 
   claim a.admitted[..count] == b.admitted[..count]
@@ -16,13 +17,14 @@ proof fn first_admissions_agree(a: Meter, b: Meter, count: Int) {
 
 // With the same past, the time at which `b` let its next one leave was possible for `a` too.
 proof fn next_is_no_later(a: Meter, b: Meter, next: Int) {
-  require a.bucket.limit == b.bucket.limit and 0 <= next < min(a.admitted.size, b.admitted.size)
+  require a.bucket.limit == b.bucket.limit and a.bucket.tick == b.bucket.tick
+  require 0 <= next < min(a.admitted.size, b.admitted.size)
   require a.admitted[..next] == b.admitted[..next]
   require a.admitted[next].charge == b.admitted[next].charge
 
   claim a.admitted[next].time <= b.admitted[next].time
 
-  prove is_earliest(a.bucket.limit, a.admitted[..next + 1])
+  prove is_earliest(a.bucket.limit, a.bucket.tick, a.admitted[..next + 1])
   prove every first in 0..next {
     spent(a.admitted[..next + 1][first..]) == spent(b.admitted[first..next + 1])
   }
