@@ -1,7 +1,7 @@
 // The classes that one rule stands for, each with a meter of its own.
 part proofs/classes
 
-import ./bucket { Limit }
+import ./bucket { Limit, Positive }
 import ./meter { Charge, Meter, is_offered }
 import ./submissions { Cell }
 
@@ -14,6 +14,7 @@ pub spec data KeyedCharge { key: List<Cell>, charge: Charge }
 // A class begins with its first submission.
 pub type Classes {
   pub readonly limit: Limit,
+  pub readonly tick: Positive,
   pub readonly meters: Map<Key, Meter> = Map(),
   pub readonly offered: ProofOnly<List<KeyedCharge>> = proof_only([]),
 }
@@ -21,6 +22,8 @@ pub type Classes {
   claim every key, meter in @meters {
     meter.bucket.limit == @limit and meter.was_offered(charges_with(key, @offered))
   }
+  // They all have the same ticks.
+  claim every _, meter in @meters { meter.bucket.tick == @tick }
   // Every submission has a class, and every class has a submission.
   claim every each in @offered { @meters.has(each.key) }
   claim every _, meter in @meters { not meter.is_unused() }
@@ -52,15 +55,16 @@ spec fn times_in(meter: Meter, line: Int) -> Int {
     + meter.refused.count(charge => charge.line == line)
 }
 
-pub fn Classes.new(limit: Limit) -> Classes {
-  claim result.limit == limit and result.meters.is_empty() and result.offered.is_empty()
+pub fn Classes.new(limit: Limit, tick: Positive) -> Classes {
+  claim result.limit == limit and result.tick == tick
+  claim result.meters.is_empty() and result.offered.is_empty()
 
-  Classes { limit }
+  Classes { limit, tick }
 }
 
 // Offers the charge to the class with this key, which starts with a full bucket if it's new.
 pub fn Classes.offer(edit self, key: Key, charge: Charge) {
-  claim @limit == old @limit
+  claim @limit == old @limit and @tick == old @tick
   claim @offered
     == if succeeds { old @offered + [KeyedCharge { key, charge }] } else { old @offered }
   claim is_offered_to(old self, key, charge, self, succeeds)
@@ -70,7 +74,12 @@ pub fn Classes.offer(edit self, key: Key, charge: Charge) {
 
   // Hashing its empty key each time would slow down a rule that has no `per=`.
   is_only_class = @meters.size == 1 and @meters.key_at(0) == key
-  position = if is_only_class { 0 } else { @meters.position_or_insert(key, Meter.new(@limit, 1)) }
+  position = if is_only_class {
+    0
+  } else {
+    @meters.position_or_insert(key, Meter.new(@limit, @tick))
+  }
+
   spec before = @meters
   prove every line: Size {
     before.values().sum(meter => times_in(meter, line)) == (old self).times_listed(line)
@@ -96,7 +105,7 @@ pub spec fn is_offered_to(
   after: Classes,
   is_paid: Bool,
 ) -> Bool {
-  was = before.meters.get(key) else Meter.new(before.limit, 1)
+  was = before.meters.get(key) else Meter.new(before.limit, before.tick)
   are_others_alone = every other: Key {
     other == key or after.meters.get(other) == before.meters.get(other)
   }

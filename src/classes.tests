@@ -2,7 +2,7 @@ const one_a_nanosecond = Limit { rate: 1_000_000_000, burst: 2 }
 
 // Each submission is a key, an arrival and a cost, and its line is its position.
 fn offered(submissions: [(Key, u8, u8)]) -> Classes {
-  var classes = Classes.new(one_a_nanosecond)
+  var classes = Classes.new(one_a_nanosecond, 1)
   for line, (key, arrival, cost) in submissions {
     classes.offer(key, Charge { line, arrival, cost })
   }

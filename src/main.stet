@@ -1,4 +1,4 @@
-// opthrottle [--summary] [--top N] RULES TRACE
+// opthrottle [--summary] [--top N] [--tick N] RULES TRACE
 //
 // Reads both files, replays the trace against the rules, and prints the report.
 import cli
@@ -18,15 +18,20 @@ data Options {
   trace: cli.FileOrDash,  // CSV with time_ns, bytes and other columns, or - for standard input
   summary: Bool,          // leave out the lines about single submissions
   top: Positive?,         // show only N of each per= rule's classes in the table, and fold the rest
+  tick: Positive = 1,     // let waiting submissions leave only on a tick, every N ns from time 0
 }
 
 Options is cli.Cli {
-  rules as "RULES", trace as "TRACE", summary as "-s --summary", top as "--top N"
+  rules as "RULES",
+  trace as "TRACE",
+  summary as "-s --summary",
+  top as "--top N",
+  tick as "--tick N"
 }
 
 type Failure = bad_rules(BadLine) | bad_trace(BadLine) | read_failed(Text) | write_failed(Text)
 
-fn replay_texts(rules_text: Str, trace_text: Str) -> Replay {
+fn replay_texts(rules_text: Str, trace_text: Str, tick: Positive) -> Replay {
   // Every row of the trace is replayed, against the rules as they were read.
   claim if succeeds {
     result.is_replay_of(
@@ -35,6 +40,9 @@ fn replay_texts(rules_text: Str, trace_text: Str) -> Replay {
       rows_of(trace_text),
     )
   }
+
+  // It's replayed with this tick.
+  claim if succeeds { result.tick == tick }
 
   // A `per=` with a column that the trace lacks never gets as far as a report.
   claim if succeeds {
@@ -47,12 +55,12 @@ fn replay_texts(rules_text: Str, trace_text: Str) -> Replay {
   }
 
   // A replay would panic at a rule that doesn't fit the trace, so the check comes first.
-  claim before replay.run(replayed, _) { classify.check(replayed, _) returned _ }
+  claim before replay.run(replayed, _, _) { classify.check(replayed, _) returned _ }
 
   all = rules.parse(rules_text) catch e { fail Failure.bad_rules(e) }
   var recorded = Trace.open(trace_text) catch e { fail Failure.bad_trace(e) }
   classify.check(all, recorded.columns) catch e { fail Failure.bad_rules(e) }
-  replay.run(all, edit recorded) catch e { fail Failure.bad_trace(e) }
+  replay.run(all, tick, edit recorded) catch e { fail Failure.bad_trace(e) }
 }
 
 data Contents { name: Text, bytes: List<u8> }
@@ -77,8 +85,14 @@ fn run(options: Options) {
     last replay_texts returned whole and identical(whole, reported)
   }
 
-  finished =
-    replay_texts(read_file(options.rules.path()).text(), read_file(options.trace.path()).text())
+  // It has the tick that was asked for.
+  claim before report.write(reported, _, _, _) { reported.tick == options.tick }
+
+  finished = replay_texts(
+    read_file(options.rules.path()).text(),
+    read_file(options.trace.path()).text(),
+    options.tick,
+  )
   detail: report.Detail = if options.summary { :summary } else { :full }
   io.with_stdout(
     add => report.write(finished, detail, options.top, line => add("{line}\n"))

@@ -87,7 +87,8 @@ test "rounding up to whole nanoseconds adds up if each one costs the whole burst
   with_tool(() => {
     write_file("rules", "all rate=3 burst=1 where true\n")
     rows = "time_ns,opcode,bytes,tenant\n" + "0,read,512,db\n".repeat(4)
-    expect run_command("rules -", input: rows) == CommandResult { stdout: expected }
+    expect run_command("{each("", "--tick 1")} rules -", input: rows)
+      == CommandResult { stdout: expected }
   })
 }
 
@@ -319,7 +320,7 @@ test "damaged input doesn't hang or crash the program" (
   rules: Text = if is_in_rules { damaged(example_rules, position, new_byte) } else { example_rules }
   rows: Text = if is_in_rules { example_trace } else { damaged(example_trace, position, new_byte) }
   _ = tasks.isolated(limits: tasks.Limits { cpu: :total(1s), memory: 1 << 28 }, () => {
-    finished = replay_texts(rules, rows) catch _ { return }
+    finished = replay_texts(rules, rows, 1) catch _ { return }
     report.write(finished, :full, none, _ => {})
   })
 }
@@ -617,6 +618,173 @@ test "a per= column that the trace lacks is a mistake, even if nothing reaches i
     write_file("rules", "all rate=1 burst=1 per=queue:int where true\n")
     expect run_command("rules -", input: "time_ns,bytes,queue:int\n")
       == refusal(1, "line 1 of the rules: in per=, the trace has no queue:int column")
+  })
+}
+
+// ## A timer tick
+
+test "with --tick, only a submission that has to wait leaves on a tick" with scenarios {
+  rules = """
+    writes rate=1000 burst=1 where opcode = "write"
+    """
+  rows = """
+    time_ns,opcode,bytes,tenant
+    500,write,4096,db
+    500,write,4096,db
+    9000001,write,4096,db
+    """
+  expected = """
+    class   admitted  refused  worst_wait_ns  worst_line
+    writes         3        0        3999500           3
+
+    Admitted by writes:
+      line  arrival_ns  admitted_ns  wait_ns
+         2         500          500        0
+         3         500      4000000  3999500
+         4     9000001      9000001        0
+
+    Submissions that passed unmetered: 0
+
+    Rules that never matched: 0
+
+    """
+  with_tool(() => {
+    write_file("rules", rules)
+    expect run_command("--tick 4000000 rules -", input: rows) == CommandResult { stdout: expected }
+  })
+}
+
+test "every class has the same ticks, and tokens that are there on one are taken then"
+    with scenarios {
+  rules = """
+    writes rate=1000 burst=1 where opcode = "write"
+    reads rate=1000 burst=1 where opcode = "read"
+    """
+  rows = """
+    time_ns,opcode,bytes,tenant
+    0,write,4096,db
+    0,write,4096,db
+    1,read,4096,web
+    1,read,4096,web
+    """
+  expected = """
+    class   admitted  refused  worst_wait_ns  worst_line
+    writes         2        0        1000000           3
+    reads          2        0        1999999           5
+
+    Admitted by writes:
+      line  arrival_ns  admitted_ns  wait_ns
+         2           0            0        0
+         3           0      1000000  1000000
+
+    Admitted by reads:
+      line  arrival_ns  admitted_ns  wait_ns
+         4           1            1        0
+         5           1      2000000  1999999
+
+    Submissions that passed unmetered: 0
+
+    Rules that never matched: 0
+
+    """
+  with_tool(() => {
+    write_file("rules", rules)
+    expect run_command("--tick 1000000 rules -", input: rows) == CommandResult { stdout: expected }
+  })
+}
+
+test "--tick doesn't change what's refused, unmetered or never matched" with scenarios {
+  rules = """
+    writes rate=1000000 burst=4096 cost=bytes where opcode = "write"
+    backups rate=1 burst=1 where opcode = "write" and tenant = "db"
+    """
+  rows = """
+    time_ns,opcode,bytes,tenant
+    7300000,write,4096,db
+    7400000,write,8192,db
+    7500000,flush,0,db
+    7600000,write,1024,web
+    """
+  expected = """
+    class    admitted  refused  worst_wait_ns  worst_line
+    writes          2        1        4400000           5
+    backups         0        0              -           -
+
+    Admitted by writes:
+      line  arrival_ns  admitted_ns  wait_ns
+         2     7300000      7300000        0
+         5     7600000     12000000  4400000
+
+    Refused by writes, as larger than its burst of 4096:
+      line 3, at 7400000 ns: bytes=8192
+
+    Submissions that passed unmetered: 1
+      line 4, at 7500000 ns: opcode="flush" bytes=0 tenant="db"
+
+    Rules that never matched: 1
+      backups (rules line 2): shadowed, as when writes took trace line 2
+
+    """
+  with_tool(() => {
+    write_file("rules", rules)
+    expect run_command("--tick 4000000 rules -", input: rows) == CommandResult { stdout: expected }
+  })
+}
+
+test "classes are ranked and folded by their waits for the tick" with scenarios {
+  rules = """
+    writes rate=1000 burst=1 per=tenant where opcode = "write"
+    """
+  rows = """
+    time_ns,opcode,bytes,tenant
+    100,write,4096,log
+    2900000,write,4096,web
+    2900000,write,4096,web
+    3100000,write,4096,db
+    3700000,write,4096,db
+    """
+  expected = """
+    class                  admitted  refused  worst_wait_ns  worst_line
+    writes                        5        0        4300000           6
+      writes[tenant="db"]         2        0        4300000           6
+      (2 more)                    3        0        1100000           4
+
+    Submissions that passed unmetered: 0
+
+    Rules that never matched: 0
+
+    """
+  with_tool(() => {
+    write_file("rules", rules)
+    expect run_command("--summary --top 1 --tick 4000000 rules -", input: rows)
+      == CommandResult { stdout: expected }
+  })
+}
+
+test "--tick takes a whole number from 1 to 2^63 - 1, with no unit" with scenarios {
+  with_tool(() => {
+    wrong = each("0", "-1", "4ms", "1.5", "4e6", "4_000", "9223372036854775808", "")
+    for line in ["rules trace --tick {wrong}", "--tick={wrong} rules trace"] {
+      result = run_command(line)
+      expect result.exit_code == 2 and result.stdout == "" and result.stderr.contains("--tick")
+    }
+
+    expect run_command("--help").stdout.contains("--tick N")
+  })
+}
+
+test "a tick after 2^63 - 1 ns is a mistake on its submission's line" with scenarios {
+  late = "this submission would be admitted after 2^63 - 1 ns"
+  with_tool(() => {
+    write_file("rules", `writes rate=1000 burst=1 where opcode = "write"`)
+    rows = "time_ns,opcode,bytes,tenant\n" + "9223372036000000001,write,4096,db\n".repeat(2)
+    expect run_command("rules -", input: rows).exit_code == 0
+    expect run_command("--tick 1000000000 rules -", input: rows)
+      == refusal(1, "line 3 of the trace: {late}")
+
+    // The longest tick falls on the clock's last nanosecond, which is in time for line 3.
+    expect run_command("--tick 9223372036854775807 rules -", input: two_tenants)
+      == refusal(1, "line 4 of the trace: {late}")
   })
 }
 

@@ -1,7 +1,7 @@
 // Plays a trace against the rules, one submission at a time.
 part proofs/replay
 
-import ./bucket { Nanoseconds, Tokens }
+import ./bucket { Nanoseconds, Positive, Tokens }
 import ./classes { Classes, Key, KeyedCharge, charges_with, is_offered_to }
 import ./classify { first_match, is_first_match, is_match, passes, rule_of }
 import ./input { BadLine }
@@ -23,6 +23,7 @@ pub data Unmatched { position: Size, shadow: Shadow? }
 // submission that a rule lost to an earlier one before it had any of its own.
 pub type Replay {
   pub readonly rules: List<Rule>,
+  pub readonly tick: Positive,
   pub readonly classes: List<Classes>,
   pub readonly unmetered: List<Unmetered> = [],
   shadows: Map<Size, Shadow> = Map(),
@@ -30,6 +31,8 @@ pub type Replay {
 }
   claim @classes.size == @rules.size
   claim every i in 0..@rules.size { @classes[i].limit == @rules[i].limit }
+  // The ticks are the same for every class.
+  claim every each in @classes { each.tick == @tick }
   // Each rule was charged for just those submissions whose first match it is, in their order.
   claim every i in 0..@rules.size { @classes[i].offered == charges(@rules, i, @submitted) }
   // The submissions that have no rule passed unmetered.
@@ -110,7 +113,10 @@ pub proof fn class_has_just_its_own(replay: Replay, rule: Size, key: Key) {
 
   spec own = own_charges(replay.rules, rule, key, replay.submitted)
   claim if replay.classes[rule].meters.get(key) is some(meter) {
-    not own.is_empty() and meter.bucket.limit == replay.rules[rule].limit and meter.was_offered(own)
+    not own.is_empty()
+      and meter.bucket.limit == replay.rules[rule].limit
+      and meter.bucket.tick == replay.tick
+      and meter.was_offered(own)
   } else {
     own.is_empty()
   }
@@ -143,15 +149,17 @@ spec fn is_in_order<T: Exact>(items: [T], key: fn(T) -> Int) -> Bool {
   every later in 0..items.size, earlier in 0..later { key(items[earlier]) <= key(items[later]) }
 }
 
-// The rules must have passed `classify.check` for this trace.
-pub fn run(take rules: List<Rule>, edit recorded: Trace) -> Replay {
+// The rules must have passed `classify.check` for this trace. A submission that has to wait leaves
+// at a multiple of `tick` nanoseconds.
+pub fn run(take rules: List<Rule>, tick: Positive, edit recorded: Trace) -> Replay {
   spec rows = (old recorded).rows_left()
   claim if succeeds { result.is_replay_of(old rules, old recorded.columns, rows) }
+  claim if succeeds { result.tick == tick }
 
   // It only fails for a mistake in a row, or because the clock would run out.
   claim if fails { Trace.next failed _ or Replay.submit failed _ }
 
-  var replay = Replay.new(rules)
+  var replay = Replay.new(rules, tick)
   while recorded.next() is some(submission) {
     invariant recorded.rows_left() == rows[replay.submitted.size..]
 
@@ -164,21 +172,21 @@ pub fn run(take rules: List<Rule>, edit recorded: Trace) -> Replay {
   replay
 }
 
-fn Replay.new(take rules: List<Rule>) -> Replay {
-  claim identical(result.rules, rules) and result.submitted.is_empty()
+fn Replay.new(take rules: List<Rule>, tick: Positive) -> Replay {
+  claim identical(result.rules, rules) and result.tick == tick and result.submitted.is_empty()
 
   // A replay starts with empty lists and no classes. Each of those will start with a full bucket.
   claim result.unmetered.is_empty() and result.shadows.is_empty()
   claim every each in result.classes { each.meters.is_empty() }
 
-  classes = rules.map(rule => Classes.new(rule.limit))
-  Replay { rules, classes }
+  classes = rules.map(rule => Classes.new(rule.limit, tick))
+  Replay { rules, tick, classes }
 }
 
 fn Replay.submit(edit self, submission: Submission) {
   spec chosen = first_match(old @rules, submission)
 
-  claim identical(@rules, old @rules)
+  claim identical(@rules, old @rules) and @tick == old @tick
   claim if succeeds { identical(@submitted, old @submitted + [submission]) }
   claim is_first_match(old @rules, submission, chosen)
 

@@ -2,9 +2,9 @@ import ./meter { Admission }
 import ./model { Row }
 import ./rules
 
-fn replayed_texts(rules_text: Str, text: Str) -> Replay {
+fn replayed_texts(rules_text: Str, text: Str, tick: Positive = 1) -> Replay {
   var recorded = Trace.open(text)
-  run(rules.parse(rules_text), edit recorded)
+  run(rules.parse(rules_text), tick, edit recorded)
 }
 
 fn replayed(rules: Str, rows: Str) -> Replay {

@@ -3,7 +3,7 @@ import ./meter { Charge }
 
 // Each submission is a tenant and a cost. They arrive together, and their lines count from 2.
 fn ranked(submissions: [(Str, u8)]) -> List<Ranked> {
-  var classes = Classes.new(Limit { rate: 1_000_000_000, burst: 9 })
+  var classes = Classes.new(Limit { rate: 1_000_000_000, burst: 9 }, 1)
   for at, (tenant, cost) in submissions {
     classes.offer([:text(tenant)], Charge { line: at + 2, arrival: 0, cost })
   }
