@@ -795,9 +795,10 @@ fn run_on(rules: [Rule], rows: [Row], options: Str = "") -> CommandResult {
   run_command("{options} rules -", input: model.trace_text(rows))
 }
 
-fn expect_modeled_report(rules: [Rule], rows: [Row], top: Int? = none) {
-  entries = model.entries(rules, rows) catch late {
-    expect run_on(rules, rows) == refusal(
+fn expect_modeled_report(rules: [Rule], rows: [Row], tick: Int?, top: Int? = none) {
+  timer = tick.map(nanoseconds => "--tick {nanoseconds}") else ""
+  entries = model.entries(rules, rows, tick else 1) catch late {
+    expect run_on(rules, rows, timer) == refusal(
       1,
       "line {late.line} of the trace: this submission would be admitted after 2^63 - 1 ns",
     )
@@ -806,7 +807,8 @@ fn expect_modeled_report(rules: [Rule], rows: [Row], top: Int? = none) {
 
   for is_summary in [false, true] {
     detail = if is_summary { "--summary" } else { "" }
-    result = run_on(rules, rows, top.map(count => "{detail} --top {count}") else detail)
+    fold = top.map(count => "--top {count}") else ""
+    result = run_on(rules, rows, "{detail} {fold} {timer}")
     expect result.exit_code == 0 and result.stderr == ""
     expect result.stdout.lines().map(line => line.words().list().join(" "))
       == model.report(rules, entries, is_summary, top)
@@ -816,22 +818,34 @@ fn expect_modeled_report(rules: [Rule], rows: [Row], top: Int? = none) {
 test "the report and the summary are the model's, apart from padding" (
   rules: List<Rule>,
   rows: List<Row>,
+  drawn_tick: Positive,
 ) with scenarios {
   with_tool(() => {
-    expect_modeled_report(rules, rows)
+    for tick in [none, some(drawn_tick)] {
+      expect_modeled_report(rules, rows, tick)
 
-    // Small numbers make ties, and never run past the clock.
-    expect_modeled_report(rules.map(rule => rule.small().coarse()), rows.map(row => row.small()))
+      // Small numbers make ties, and never run past the clock.
+      expect_modeled_report(
+        rules.map(rule => rule.small().coarse()),
+        rows.map(row => row.small()),
+        tick.map(model.small_tick),
+      )
+    }
   })
 }
 
 // Drawn filters share the rows out, so it takes one rule to make classes that compete for a place.
-test "one rule's classes are reported as the model's are" (rule: Rule, rows: List<Row>)
-    with scenarios {
+test "one rule's classes are reported as the model's are" (
+  rule: Rule,
+  rows: List<Row>,
+  drawn_tick: Positive,
+) with scenarios {
   with_tool(() => {
     only = Rule { ..rule.small().coarse(), condition: :anything }
     for top in [none, some(1), some(3)] {
-      expect_modeled_report([only], rows.map(row => row.small()), top)
+      for tick in [none, some(model.small_tick(drawn_tick))] {
+        expect_modeled_report([only], rows.map(row => row.small()), tick, top)
+      }
     }
   })
 }
@@ -867,11 +881,13 @@ fn read_table(printed: Str) -> List<TableRow> {
 test "the printed counts, waits and lines read back, and keep the rules" (
   drawn_rules: List<Rule>,
   drawn_rows: List<Row>,
+  drawn_tick: Positive,
 ) with scenarios {
   rules = drawn_rules.map(rule => rule.small().coarse())
   rows = drawn_rows.map(row => row.small())
+  tick = each(1, model.small_tick(drawn_tick))
   with_tool(() => {
-    printed = run_on(rules, rows).stdout
+    printed = run_on(rules, rows, "--tick {tick}").stdout
     unmetered = section(printed, "Submissions that passed unmetered:")
     expect printed.contains("unmetered: {unmetered.size}\n")
 
@@ -897,12 +913,19 @@ test "the printed counts, waits and lines read back, and keep the rules" (
       for cells in admitted {
         expect cells[1] == rows[cells[0] - 2].time
         expect cells[3] >= 0 and cells[2] == cells[1] + cells[3]
+        expect cells[3] == 0 or cells[2] % tick == 0
       }
 
       reported += admitted.map(cells => cells[0]) + refused
     }
 
     expect reported.sorted() == List.filled_by(rows.size, at => at + 2)
+  })
+}
+
+test "--tick 1 changes nothing" (rules: List<Rule>, rows: List<Row>) with scenarios {
+  with_tool(() => {
+    expect run_on(rules, rows, "--tick 1") == run_on(rules, rows)
   })
 }
 

@@ -214,16 +214,18 @@ const tenth_a_nanosecond = 100_000_000
 
 pub fn Row.small(self) -> Row { Row { ..self, time: @time % 61, bytes: @bytes % 15 } }
 
+pub fn small_tick(tick: Positive) -> Positive { 1 + tick % 25 }
+
 pub fn Rule.small(self) -> Rule {
   Rule { ..self, rate: (1 + @rate % 12) * tenth_a_nanosecond, burst: 1 + @burst % 12 }
 }
 
 // Returns the line and the wait of each submission in the queue, which has to be small, as does the
-// rule. It counts tenths of a token.
-pub fn stepped_waits(rule: Rule, queue: [(Int, Row)]) -> List<(Int, Int)> {
+// rule and the tick. It counts tenths of a token.
+pub fn stepped_waits(rule: Rule, queue: [(Int, Row)], tick: Int) -> List<(Int, Int)> {
   var waits = List<(Int, Int)>(), now = 0, tenths = 10 * rule.burst
   for (line, row) in queue {
-    while now < row.time or tenths < 10 * rule.price(row) {
+    while now < row.time or tenths < 10 * rule.price(row) or (now > row.time and now % tick != 0) {
       now += 1
       tenths = min(tenths + rule.rate / tenth_a_nanosecond, 10 * rule.burst)
     }
@@ -244,7 +246,7 @@ pub data Entry { line: Int, row: Row, rule: Size?, class: Text?, time: Int? }
 pub data PastTheClock { line: Int }
 
 // What becomes of each row, in trace order.
-pub fn entries(rules: [Rule], rows: [Row]) -> List<Entry> {
+pub fn entries(rules: [Rule], rows: [Row], tick: Int) -> List<Entry> {
   var all = List<Entry>()
   for at, row in rows {
     rule = rules.find_where(each => each.accepts(row))
@@ -252,7 +254,7 @@ pub fn entries(rules: [Rule], rows: [Row]) -> List<Entry> {
     var entry = Entry { line: at + 2, row, rule, class, time: none }
     if rule is some(i) and rules[i].price(row) <= rules[i].burst {
       ahead = all.filter(other => other.class == class and other.time is not none)
-      entry.time = first_time_allowed(rules[i], ahead, row) else fail PastTheClock { line: at + 2 }
+      entry.time = leaving_time(rules[i], ahead, row, tick) else fail PastTheClock { line: at + 2 }
     }
 
     all.push(entry)
@@ -261,16 +263,18 @@ pub fn entries(rules: [Rule], rows: [Row]) -> List<Entry> {
   all
 }
 
-// Once a time is allowed, so is every later one, so this searches by halves.
-fn first_time_allowed(rule: Rule, ahead: [Entry], row: Row) -> Int? {
-  var low = 0, high = Int.max_value()
-  if not is_allowed(rule, ahead, row, high) { return none }
+// Its arrival, or else the first tick that's allowed. Once a time is allowed, so is every later
+// one, so this searches the ticks by halves.
+fn leaving_time(rule: Rule, ahead: [Entry], row: Row, tick: Int) -> Int? {
+  if is_allowed(rule, ahead, row, row.time) { return row.time }
+  var low = 0, high = Int.max_value() / tick
+  if not is_allowed(rule, ahead, row, high * tick) { return none }
   while low < high {
     middle = low + (high - low) / 2
-    if is_allowed(rule, ahead, row, middle) { high = middle } else { low = middle + 1 }
+    if is_allowed(rule, ahead, row, middle * tick) { high = middle } else { low = middle + 1 }
   }
 
-  low
+  low * tick
 }
 
 // Whether leaving at `time` keeps rules 3, 4 and 5 of NOTES.md.

@@ -63,18 +63,21 @@ test "a wait past the end of the clock names its line" {
 test "a replay agrees with the model that steps through time" (
   drawn_rules: List<model.Rule>,
   drawn_rows: List<Row>,
+  drawn_tick: Positive,
 ) {
+  tick = each(1, model.small_tick(drawn_tick))
   rules = drawn_rules.map(rule => rule.small().coarse())
   rows = drawn_rows.map(row => row.small())
   var left = List.filled_by(rows.size, at => (at + 2, rows[at]))
-  replay = replayed_texts(model.rules_text(rules), model.trace_text(rows))
+  replay = replayed_texts(model.rules_text(rules), model.trace_text(rows), tick)
   for i, rule in rules {
     taken = left.filter(((_, row)) => rule.accepts(row))
     left.retain(((_, row)) => not rule.accepts(row))
     affordable = taken.filter(((_, row)) => rule.price(row) <= rule.burst)
     too_large = taken.filter(((_, row)) => rule.price(row) > rule.burst)
     queues = affordable.group_by(((_, row)) => rule.suffix(row)).values()
-    expect replay.waits(i) == queues.flat_map(queue => model.stepped_waits(rule, queue)).sorted()
+    expect replay.waits(i)
+      == queues.flat_map(queue => model.stepped_waits(rule, queue, tick)).sorted()
     expect replay.refused(i).map(charge => Int(charge.line)) == too_large.map(each => each.0)
 
     if taken.is_empty() {
@@ -90,27 +93,38 @@ test "a replay agrees with the model that steps through time" (
   expect replay.unmetered.map(each => Int(each.line)) == left.map(each => each.0)
 }
 
-fn expect_as_modeled(rules: [model.Rule], rows: [Row]) {
+fn expect_as_modeled(rules: [model.Rule], rows: [Row], tick: Positive) {
   rules_text = model.rules_text(rules)
   trace_text = model.trace_text(rows)
-  entries = model.entries(rules, rows) catch late {
-    expect replayed_texts(rules_text, trace_text) fails BadLine { line, .. } and line == late.line
+  entries = model.entries(rules, rows, tick) catch late {
+    expect replayed_texts(rules_text, trace_text, tick) fails BadLine { line, .. }
+      and line == late.line
     return
   }
 
-  replay = replayed_texts(rules_text, trace_text)
+  replay = replayed_texts(rules_text, trace_text, tick)
   for i in 0..rules.size {
     expect replay.admitted(i).map(admission => (Int(admission.charge.line), Int(admission.time)))
       == entries.filter(entry => entry.rule == i).filter_map(entry => (entry.line, try entry.time))
   }
 }
 
-test "a replay agrees with the model for any numbers" (rules: List<model.Rule>, rows: List<Row>) {
-  expect_as_modeled(rules, rows)
-  expect_as_modeled(rules.map(each => each.coarse()), rows)
+test "a replay agrees with the model for any numbers" (
+  rules: List<model.Rule>,
+  rows: List<Row>,
+  drawn_tick: Positive,
+) {
+  for tick in [1, drawn_tick] {
+    expect_as_modeled(rules, rows, tick)
+    expect_as_modeled(rules.map(each => each.coarse()), rows, tick)
+  }
 }
 
 // Drawn filters share the rows out, so it takes one class to make a long queue.
-test "a long queue agrees with the model for any numbers" (rule: model.Rule, rows: List<Row>) {
-  expect_as_modeled([model.Rule { ..rule, condition: :anything, per: [] }], rows)
+test "a long queue agrees with the model for any numbers" (
+  rule: model.Rule,
+  rows: List<Row>,
+  tick: Positive,
+) {
+  expect_as_modeled([model.Rule { ..rule, condition: :anything, per: [] }], rows, each(1, tick))
 }
