@@ -35,6 +35,22 @@ awk 'BEGIN { for (line = 2; line <= 1000001; line++) print line }' > lines
 awk '$1 ~ /^[0-9]+$/ { print $1 } $1 == "line" && $3 == "at" { print $2 + 0 }' out |
   sort -n | cmp lines -
 
+"$PROGRAM" --tick 1 rules trace | cmp out -
+
+# With a tick of 1 ms, 12 reads and 6 writes leave as they arrive, and then a burst on each tick.
+# The last 8 reads, from 999,984,000 ns on, leave on tick 49,999. The last 2 writes, from
+# 999,992,000 ns on, leave on tick 124,997.
+"$PROGRAM" --tick 1000000 rules trace > out
+cat > expected <<'END'
+class    admitted  refused  worst_wait_ns  worst_line
+reads      500000        0    48999016000      999986
+writes     250000        0   123997008000      999996
+backups         0        0              -           -
+END
+head -n 4 out | diff expected -
+awk '$1 ~ /^[0-9]+$/ { if ($4 == 0) at_once++; else if ($3 % 1000000 == 0) on_tick++ }
+  END { exit !(at_once == 18 && on_tick == 749982) }' out
+
 # One bad byte below all of those rows is found, in a file and in a pipe.
 printf '0,read,4096,4,caf\351\n' >> trace
 code=0
