@@ -40,7 +40,7 @@ rule is one class, unless it has `per=`. Blank lines, and lines that begin with 
   bucket starts full.
 - A submission costs one token, or with `cost=bytes` one for each byte. One that costs more than the
   burst could never be paid for, so it's refused, and holds up nobody.
-- The clock ticks in whole nanoseconds, as the kernel's will, and each admission is rounded up to
+- The clock counts whole nanoseconds, as the kernel's will, and each admission is rounded up to
   one. When each submission costs the whole burst, the rounding can add up along a queue, by under
   1 ns for each. With `rate=3 burst=1`, the last of four that arrive together waits
   1,000,000,002 ns.
@@ -78,6 +78,24 @@ hold up the others. If `web` sends one write and then `db` sends three, all at o
 
 Two million submissions among 100,000 tenants take about 2 seconds and 200 MB.
 
+## Leaving on a timer tick
+A waiting submission normally leaves in the very nanosecond that its tokens are there. `--tick N`
+shows the waits if the queues are woken by a timer instead, every N ns. With `rate=1000 burst=1`,
+two submissions that arrive at 500 ns are admitted at 500 and 1,000,500 ns. With `--tick 4000000`,
+they're admitted at 500 and 4,000,000 ns.
+
+- N is a whole number from 1 to 2^63 - 1, with no unit. `--tick 1` is the same as no option.
+- Ticks fall at every multiple of N on the trace's clock, counted from 0, and are the same for every
+  class.
+- A submission that has no need to wait is admitted as it arrives. One that has to wait, for tokens
+  or for its turn, leaves on the first tick at which it's next and its tokens are there. If that's
+  after 2^63 - 1 ns, it's a mistake on its line of the trace.
+- A bucket still stops filling at its burst, so **a tick lets out at most a burst,** and waits can
+  grow by far more than one tick. With `rate=1000 burst=1` and a tick of 4 ms, a queue moves at 250
+  a second. It takes `burst=4` to keep up 1,000.
+- The report keeps its form, and doesn't mention the tick. Its times, its waits and the order of its
+  classes come from these admissions. What's refused, unmetered or never matched doesn't change.
+
 ## The trace
 It's CSV with a header, and a row for each submission.
 
@@ -92,19 +110,23 @@ A trace that isn't strict CSV in UTF-8 is refused, and never repaired. That incl
 a quoted cell, as in `1, "x"`, two columns with no name, and a single byte that isn't UTF-8.
 
 ## What's proved
-For any trace that's replayed to its end, with any rates, bursts and times:
+For any trace that's replayed to its end, with any rates, bursts, times and tick:
 - Every row below the header is replayed once, in order, with the values that are in its cells.
 - Each is charged to one class of the first rule whose filter it passes, and to no other. With no
   such rule, it's unmetered. It's refused if it costs more than the burst, and otherwise admitted.
 - Two share a bucket if and only if they have the same first match and are equal in each of its
-  `per=` columns. A class's waits are decided by its rate, its burst and its own submissions alone.
+  `per=` columns. A class's waits are decided by the tick, its rate, its burst and its own
+  submissions alone.
 - Each is in just one of the lists of admitted, refused and unmetered submissions, and those lists
   have nothing else.
 - Each class starts with a full bucket and empty lists. A bucket never holds more tokens than its
   burst, or fewer than zero.
 - No submission is admitted before its arrival time, and those of one class leave in trace order.
 - In no stretch of time does a class get more than its burst plus what its rate refills.
-- No submission could have been admitted a nanosecond sooner without breaking one of those rules.
+- Every admission is at the submission's arrival or on a tick, and every class has the tick that was
+  asked for.
+- No submission could have been admitted sooner, as it arrived or on a tick, without breaking one of
+  those rules. With a tick of 1 ns, none could have been admitted a nanosecond sooner.
 - A class's worst is the first of its submissions that waited longest. Its note about time going
   backward is for the first admitted one that arrived before the one ahead of it.
 - A rule's classes are ranked in the order that's given above, each once and with its own numbers.
@@ -128,17 +150,19 @@ and whether a submission passes a filter is the filter library's answer.
 
 ## What's only tested
 - Reading the command line, the two files, the rules and the trace's header, and checking the
-  filters against its columns. That includes accepting every text that isn't empty.
+  filters against its columns. That includes accepting every text that isn't empty, and taking the
+  tick to be 1 ns if there's no `--tick`.
 - Which rows count as mistakes, and which line each row is on.
 - That filters mean what this page says.
 - Printing the report, with its counts, its waits, the names of classes and the fields of unmetered
   submissions. That includes putting each row, list and note in its place.
 - Printing the messages, with their files and lines.
 
-The tests draw rules and traces, with filters and `per=` on every kind of column and with empty
-cells. They compare replays with two models in [src/model.tests](src/model.tests). One steps a
+The tests draw rules, traces and ticks, with filters and `per=` on every kind of column and with
+empty cells. They compare replays with two models in [src/model.tests](src/model.tests). One steps a
 nanosecond at a time, and the other takes any numbers up to 2^63 - 1. They also compare each printed
 line with the model's, and read the printed numbers and fields back. Scripts run two million
-submissions among 100,000 tenants through the built program, and 300,000 rules or columns.
+submissions among 100,000 tenants through the built program, a million on a tick, and 300,000 rules
+or columns.
 
 That a filter has an answer for a row is tested, and checked on every call.
