@@ -37,8 +37,8 @@ here holds for both kinds.
 - The clock counts whole nanoseconds, as the kernel's will, and each admission is rounded up to one,
   even where that adds up along a queue.
 - With `--tick`, tokens are taken when a submission leaves, and the bucket still stops at its burst
-  until then, as rules 2 and 5 require. So a tick lets out at most a burst, and a class that refills
-  more than that between ticks gets less than its rate.
+  until then, as rules 2 and 5 require. So a tick lets out at most a burst, and if a class refills
+  more than that between ticks, its queue moves slower than its rate.
 - One that waits only for its turn also leaves on a tick, even if it's free, or the one ahead of it
   left between ticks and time went backward. Several can leave on the same tick.
 - A trace that isn't strict CSV in UTF-8 is refused, and never repaired.
