@@ -111,14 +111,15 @@ a quoted cell, as in `1, "x"`, two columns with no name, and a single byte that 
 
 ## What's proved
 For any trace that's replayed to its end, with any rates, bursts, times and tick:
-- Every row below the header is replayed once, in order, with the values that are in its cells.
-- Each is charged to one class of the first rule whose filter it passes, and to no other. With no
-  such rule, it's unmetered. It's refused if it costs more than the burst, and otherwise admitted.
-- Two share a bucket if and only if they have the same first match and are equal in each of its
-  `per=` columns. A class's waits are decided by the tick, its rate, its burst and its own
-  submissions alone.
-- Each is in just one of the lists of admitted, refused and unmetered submissions, and those lists
-  have nothing else.
+- Every row below the header is replayed as one submission, in order, with the values in its cells.
+- A submission is charged to one class of the first rule whose filter it passes, and to no other.
+  It's refused if it costs more than that rule's burst, and otherwise admitted. If it passes no
+  filter, it's unmetered.
+- Two submissions share a bucket if and only if they go to the same rule and are equal in each of
+  its `per=` columns. A class's waits depend only on the tick and on its own rate, burst and
+  submissions.
+- Every submission is in just one of the lists of admitted, refused and unmetered submissions, and
+  those lists have nothing else.
 - Each class starts with a full bucket and empty lists. A bucket never holds more tokens than its
   burst, or fewer than zero.
 - No submission is admitted before its arrival time, and those of one class leave in trace order.
@@ -127,26 +128,27 @@ For any trace that's replayed to its end, with any rates, bursts, times and tick
   asked for.
 - No submission could have been admitted sooner, as it arrived or on a tick, without breaking one of
   those rules. With a tick of 1 ns, none could have been admitted a nanosecond sooner.
-- A class's worst is the first of its submissions that waited longest. Its note about time going
-  backward is for the first admitted one that arrived before the one ahead of it.
-- A rule's classes are ranked in the order that's given above, each once and with its own numbers.
-  The rule's row has their totals and their worst wait, and a folded row has those of the classes
-  past the first N. The rows under a rule add up to its row, with or without `--top`.
+- A class's worst wait is its longest, and on a tie the first such submission is named. Its note
+  about time going backward names the first admitted submission that arrived before the one ahead.
+- A rule's classes are ranked as "A bucket for each tenant" says, each once and with its own numbers.
+  The rule's row has their totals and their worst wait. So does the row that `--top N` folds, for
+  the classes past the first N. The rows under a rule add up to its row, with or without `--top`.
 - The rules that never matched are just those that were no submission's first match, in rule order.
   One is shadowed if and only if a submission passes its filter. The first such submission is the
   one that's named, with the class of an earlier rule that took it.
 
-A replay only stops early if a row can't be read, or an admission would come after 2^63 - 1 ns.
-Then no report is printed. It never starts unless the filters have been checked. A filter with
-an empty text in it never gets as far as a report, and nor does a `per=` with a column that the
-trace lacks.
+And for mistakes in the input:
+- A file is accepted as text, unchanged, if and only if it's UTF-8. Otherwise the first line with a
+  bad byte is found.
+- A replay never starts unless the filters have been checked. A filter with an empty text in it
+  never gets as far as a report, and nor does a `per=` with a column that the trace lacks.
+- A replay only stops with an error if a row can't be read, or an admission would come after
+  2^63 - 1 ns. No report is printed unless the replay reached the end of the trace.
 
-A file's bytes are taken as text, unchanged, if and only if they're UTF-8. Otherwise the line that's
-found is the first with a bad byte.
-
-The other proofs begin at the rules and the columns as they were read, and end at the lists and rows
-that the report is printed from. They take the CSV library's claims about a text's rows as given,
-and whether a submission passes a filter is the filter library's answer.
+The proofs about a replay start from the rules and columns after they've been read, and end before
+the report is printed. They rely on the CSV library to split the trace into rows, and on the filter
+library to say whether a submission passes a filter. They don't rule out a crash, or say how long a
+replay takes.
 
 ## What's only tested
 - Reading the command line, the two files, the rules and the trace's header, and checking the
@@ -157,6 +159,8 @@ and whether a submission passes a filter is the filter library's answer.
 - Printing the report, with its counts, its waits, the names of classes and the fields of unmetered
   submissions. That includes putting each row, list and note in its place.
 - Printing the messages, with their files and lines.
+- That the program doesn't crash. As it runs, it checks that no number overflows and that a filter
+  has an answer for each row, so a slip there would end the run and not give a wrong report.
 
 The tests draw rules, traces and ticks, with filters and `per=` on every kind of column and with
 empty cells. They compare replays with two models in [src/model.tests](src/model.tests). One steps a
@@ -164,5 +168,3 @@ nanosecond at a time, and the other takes any numbers up to 2^63 - 1. They also 
 line with the model's, and read the printed numbers and fields back. Scripts run two million
 submissions among 100,000 tenants through the built program, a million on a tick, and 300,000 rules
 or columns.
-
-That a filter has an answer for a row is tested, and checked on every call.
