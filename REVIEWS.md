@@ -1,5 +1,63 @@
 # Reviews
 
+## 2027-01-07, second review, at f70fc74
+One new bug, which is small and needs an invisible character in the rules. No crash was found. The
+code hasn't changed since the review below, so its bug and its questions are still open.
+
+### Bug: joining two rules files can bring a commented-out rule back to life
+b.txt was saved with a byte-order mark, as some editors do, and its first rule is commented out.
+
+    printf 'reads rate=1000 burst=1 where opcode = "read"\n' > a.txt
+    printf '\357\273\277#old rate=1 burst=1 where true\n' > b.txt
+    printf 'writes rate=1000 burst=1 where opcode = "write"\n' >> b.txt
+    printf 'time_ns,opcode,bytes\n0,write,1\n0,write,1\n' > trace.csv
+    cat a.txt b.txt > both.txt
+    out/opthrottle --summary both.txt trace.csv
+
+- **The right answer** is that `writes` admits both, with a worst wait of 1,000,000 ns, as it does
+  with b.txt alone. README.md says that a line that begins with `#` is skipped, and the mark isn't
+  text that a user can see. Refusing line 2 would also do.
+- **The program** exited with 0. A class shown as `#old` took both writes, with a worst wait of
+  1,000,000,000 ns, and `writes` was listed as shadowed. A no-break space before the `#`, as in text
+  pasted from a web page, also makes the rule live. With a space after the `#`, the line is refused.
+
+An invisible character also gets past "Two rules can't have the same name": `a`, and `a` after a
+byte-order mark, are both accepted and look alike. With U+200E in place of the mark, the table has
+two rows that are both called just `a`.
+
+### For the owner to decide
+These aren't counted as bugs, but each could mislead or hold up a user.
+
+- **A filter's text keeps the spaces at its ends, but a cell doesn't.** So `tenant = "web "` doesn't
+  pass the cell `"web "`, or any other, and the `!=` of such a text passes them all. `""` is refused
+  because no cell can equal it. Should these be refused too?
+- **Two stray quotes can swallow the rows between them.** If one row's last cell is `"a` and a later
+  row's is `c"`, CSV makes that one cell. Three such rows were replayed as one, without a word. Should
+  a line break in a cell get a note?
+- **A space before `:int` becomes part of the column's name.** With the heading `sector :int`,
+  `sector < 2` is refused with "the trace has no sector column". Should that space be dropped?
+- **A `:int` column can't hold an unsigned 64-bit value,** such as a sector of 18446744073709551615.
+  NOTES.md gives the limit, but the message says that the cell "must be a 64-bit whole number".
+  Should it give the range?
+- **A rule for each tenant is slow, even when they all match.** With 1,000 rules like
+  `where tenant = "t00042"` above one `where true`, two million rows took 30 s, against 0.6 s for one
+  rule. Most rows went to the last rule. `per=` can't give tenants different rates. Is that fast enough?
+
+### What was tried
+- 4,000 random filters on 100 rows each, against a new model. They had `like`, `contains`,
+  `starts_with` and the order of texts, on quotes, backslashes, `%`, `_` and characters of up to four
+  bytes, with a column on either side and `and`, `or` and `not` mixed without parentheses. All agreed.
+- 1,500 decimals with exponents against the whole numbers next to them, and three kinds of nesting at
+  every depth up to and past the limit. Each had the right answer, or was refused as too deep.
+- About 90 filters as someone used to C or SQL might write them, such as `4k`, `0x10`, `==`,
+  `0 < bytes < 100` and `opcode = "read" or "write"`. Each was refused or read as it's written.
+- Odd headings, look-alike names, joined rules files, repeated options and odd file names.
+- A trace of 4.6 GB with a known answer, from a file and from a pipe, and with a bad last line. It
+  took 5 s, and about as much memory as the file's size.
+- Slow and non-blocking pipes, with a character and a CR LF split between two writes.
+- README.md's figures for ten million rows, which hold. Also 100 columns, 5,000 `per=` rules, keys that
+  are multiples of 2^32, and large traces with no LF or an unclosed quote. Each took under 5 s.
+
 ## 2027-01-07, at c8641f3
 One bug, which is about speed. No wrong report and no crash was found.
 
