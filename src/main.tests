@@ -325,6 +325,54 @@ test "damaged input doesn't hang or crash the program" (
   })
 }
 
+// ## Characters that can't be seen
+
+const two_writes = "time_ns,opcode,bytes,tenant\n0,write,1,db\n0,write,1,db\n"
+
+test "a rule's name can't have an invisible character" with scenarios {
+  message = "a rule's name has the invisible character"
+  with_tool(() => {
+    write_file("trace", two_writes)
+    write_file(
+      "rules",
+      "reads rate=1000 burst=1 where opcode = \"read\"\n"
+        + "\u{feff}#old rate=1 burst=1 where true\n"
+        + "writes rate=1000 burst=1 where opcode = \"write\"\n",
+    )
+    expect run_command("--summary rules trace")
+      == refusal(1, "line 2 of the rules: {message} U+FEFF")
+    write_file("rules", "\u{a0}# pasted from the wiki\nwrites rate=1000 burst=1 where true\n")
+    expect run_command("--summary rules trace")
+      == refusal(1, "line 1 of the rules: {message} U+00A0")
+    write_file("rules", "a rate=1 burst=1 where false\na\u{200e} rate=1 burst=1 where true\n")
+    expect run_command("rules trace") == refusal(1, "line 2 of the rules: {message} U+200E")
+  })
+}
+
+test "a name may be in any alphabet, and a comment may have what a rule can't" with scenarios {
+  rules = """
+    \u{feff}# was:\u{a0}tenant = "web "
+    écritures rate=1000 burst=1 where tenant starts_with "web "
+    quoted rate=1000 burst=1 where tenant = "say \\"hi\\""
+    """
+  rows = "time_ns,opcode,bytes,tenant\n0,write,1,web server\n0,write,1,web\n0,write,1,web cache\n"
+    + `5,read,1,"say ""hi"""`
+  expected = """
+    class      admitted  refused  worst_wait_ns  worst_line
+    écritures         2        0        1000000           4
+    quoted            1        0              0           5
+
+    Submissions that passed unmetered: 1
+
+    Rules that never matched: 0
+
+    """
+  with_tool(() => {
+    write_file("rules", rules)
+    expect run_command("--summary rules -", input: rows) == CommandResult { stdout: expected }
+  })
+}
+
 // ## A class for each value
 
 const two_tenants = "time_ns,opcode,bytes,tenant\n"
