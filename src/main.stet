@@ -49,6 +49,9 @@ fn replay_texts(rules_text: Str, trace_text: Str, tick: Positive) -> Replay {
     every rule in result.rules, name in rule.per { Trace.open(trace_text).columns.has(name) }
   }
 
+  // Nor does a rule whose name has an invisible character.
+  claim if succeeds { every rule in result.rules { rules.is_all_visible(rule.name) } }
+
   // A filter with an empty text in it never gets as far as a report.
   claim if succeeds {
     every rule in result.rules { not classify.has_empty_text(rule.filter) }

@@ -3,6 +3,7 @@
 //   NAME rate=N burst=N [cost=ops|bytes] [per=COLUMN,…] where FILTER
 import filters
 import scan
+import unicode
 import ./bucket { Limit, Positive }
 import ./input { BadLine }
 
@@ -26,8 +27,21 @@ const setting_names: List<Text> = ["rate", "burst", "cost", "per"]
 // An editor may start a new line at one of these, so a comment that has one could hide a rule.
 const other_line_endings: List<Text> = ["\r", "\u{b}", "\u{c}", "\u{85}", "\u{2028}", "\u{2029}"]
 
+// Whether the name has no character that Unicode calls a control, a space separator or
+// default-ignorable.
+pub spec fn is_all_visible(name: Str) -> Bool {
+  every char in name.char_list() {
+    unicode.category(char) is not :control | :space_separator
+      and not unicode.is_default_ignorable(char)
+  }
+}
+
 // Returns the rules in the file's order.
 pub fn parse(text: Str) -> List<Rule> {
+  claim if succeeds {
+    every rule in result { is_all_visible(rule.name) }
+  }
+
   var rules = List<Rule>(), lines_by_name = Map<Text, Size>()
   for index, untrimmed in text.trim_prefix("\u{feff}").lines() {
     line = index + 1

@@ -105,3 +105,57 @@ test "every rule that's written is read, or else the file is refused" (
 
   expect all.map(rule => rule.name) == written
 }
+
+// These come from Unicode's lists of ranges, where the code asks about one character at a time.
+fn invisible_codes() -> Set<Int> {
+  var codes = Set<Int>()
+  for property in ["Cc", "Zs", "Default_Ignorable_Code_Point"] {
+    ranges = unicode.property_ranges(property) else panic("Unicode has this property")
+    for range in ranges.chunks(2) {
+      for code in range[0]..=range[1] { codes.add(code) }
+    }
+  }
+
+  codes
+}
+
+test "every invisible character is named, wherever it is in a name and whatever else is wrong" {
+  for code in invisible_codes() {
+    char = Char.of(u32(code)) else panic("none is a surrogate")
+
+    // These end a name or a line.
+    if char is ' ' | '\t'..='\r' | '\u{85}' { continue }
+    for line in ["{char}#a rate=1 burst=1 where true", "a=b{char}\u{200b} rate=0", "{char}"] {
+      expect mistake("\n{line}")
+        == "2: a rule's name has the invisible character U+{code.hex(4).upper_ascii()}"
+    }
+
+    expect mistake("#{char} a comment") == "none"
+  }
+}
+
+test "every other character can be in a name" {
+  invisible = invisible_codes()
+  var name = ""
+  for code in 0..=0x10ffff {
+    if Char.of(u32(code)) is some(char)
+        and not invisible.has(code)
+        and char is not '=' | '\u{2028}' | '\u{2029}' {
+      name.push_char(char)
+    }
+  }
+
+  expect parse("{name} rate=1 burst=1 where true")[0].name == name
+}
+
+test "a wrong line ending comes before an invisible character" {
+  expect mistake(each("\u{200e}a\rb rate=1 burst=1 where true", "a\u{85} rate=1"))
+    == "1: a line has to end with LF or CR LF"
+}
+
+test "only a byte-order mark that begins the file is skipped" {
+  line = each("a rate=1 burst=1 where true", "#a rate=1 burst=1 where true")
+  expect mistake("\u{feff}{line}") == "none"
+  expect mistake("{each("\u{feff}", " ")}\u{feff}{line}")
+    == "1: a rule's name has the invisible character U+FEFF"
+}
