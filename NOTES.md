@@ -24,6 +24,7 @@ here holds for both kinds.
 13. The rows under a rule add up to that rule's row, with or without `--top`.
 14. Every admission is at the submission's arrival or on a tick.
 15. Without `--tick`, every nanosecond is a tick, so the report is the same as with `--tick 1`.
+16. A rule whose name has an invisible character never gets as far as a report.
 
 ## Other rules
 - A submission costs one token, or one for each byte if its rule says `cost=bytes`.
@@ -55,6 +56,10 @@ here holds for both kinds.
 - In the message about a bad byte, lines count from 1 and each LF ends one, even inside a quoted
   cell. A character that's cut short is bad on the line where it begins.
 - Two rules can't have the same name. A name is one word, with no `=`.
+- Spaces, tabs, form feeds and CRs at the ends of a line of the rules are dropped, so they aren't
+  part of a name. Only one byte-order mark is skipped, and a second straight after it is part of one.
+- A name's first invisible character is reported before its line's other mistakes, except a wrong
+  line ending.
 - A filter that names a column that the trace lacks, compares a number with a text, or has an empty
   text anywhere, is a mistake in the rules, even if no submission would reach it. If a comparison
   has an empty text and another mistake, as `bytes = ""` does, the other one is reported.

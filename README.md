@@ -36,6 +36,10 @@ rule is one class, unless it has `per=`. Blank lines, and lines that begin with 
     urgent  rate=1000    burst=2                 where priority <= 1
     writes  rate=1048576 burst=131072 cost=bytes where opcode = "write"
 
+- A name can be in any alphabet, but it can't have an invisible character: one that Unicode calls a
+  control, a space separator or default-ignorable. So a line with one before its `#`, such as a
+  no-break space, is a mistake. Spaces and tabs can indent a line, and a byte-order mark can begin
+  the file. **Look-alike letters aren't caught,** so a Latin `a` and a Cyrillic `а` are two names.
 - `rate` is in tokens a second and `burst` is in tokens. Both are whole numbers, at least 1. A
   bucket starts full.
 - A submission costs one token, or with `cost=bytes` one for each byte. One that costs more than the
@@ -142,6 +146,7 @@ And for mistakes in the input:
   bad byte is found.
 - A replay never starts unless the filters have been checked. A filter with an empty text in it
   never gets as far as a report, and nor does a `per=` with a column that the trace lacks.
+- No rule whose name has an invisible character gets as far as a report.
 - A replay only stops with an error if a row can't be read, or an admission would come after
   2^63 - 1 ns. No report is printed unless the replay reached the end of the trace.
 

@@ -50,7 +50,9 @@ fn replay_texts(rules_text: Str, trace_text: Str, tick: Positive) -> Replay {
   }
 
   // Nor does a rule whose name has an invisible character.
-  claim if succeeds { every rule in result.rules { rules.is_all_visible(rule.name) } }
+  claim if succeeds {
+    every rule in result.rules { rules.is_all_visible(rule.name) }
+  }
 
   // A filter with an empty text in it never gets as far as a report.
   claim if succeeds {

@@ -43,7 +43,9 @@ pub fn parse(text: Str) -> List<Rule> {
   }
 
   var rules = List<Rule>(), lines_by_name = Map<Text, Size>()
-  for index, untrimmed in text.trim_prefix("\u{feff}").lines() {
+
+  // `lines` drops a byte-order mark that begins the file.
+  for index, untrimmed in text.lines() {
     line = index + 1
     written = untrimmed.trim()
     if other_line_endings.any(ending => written.contains(ending)) {
@@ -67,10 +69,7 @@ pub fn parse(text: Str) -> List<Rule> {
 fn parse_rule(written: Str, line: Size) -> Rule {
   var scanner = scan.new(written)
   name = next_word(edit scanner)
-  if name.contains("=") {
-    fail BadLine { line, message: "a rule begins with its class's name" }
-  }
-
+  check_name(name, line)
   settings = parse_settings(edit scanner, line)
   rate = positive_setting(settings, "rate", line)
   burst = positive_setting(settings, "burst", line)
@@ -82,6 +81,23 @@ fn parse_rule(written: Str, line: Size) -> Rule {
   }
 
   Rule { line, name, limit: Limit { rate, burst }, cost, per, filter }
+}
+
+fn check_name(name: Str, line: Size) {
+  claim if succeeds { is_all_visible(name) }
+
+  if name.char_list().first_where(is_invisible) is some(char) {
+    code = Int(char).hex(4).upper_ascii()
+    fail BadLine { line, message: "a rule's name has the invisible character U+{code}" }
+  }
+
+  if name.contains("=") {
+    fail BadLine { line, message: "a rule begins with its class's name" }
+  }
+}
+
+fn is_invisible(char: Char) -> Bool {
+  unicode.category(char) is :control | :space_separator or unicode.is_default_ignorable(char)
 }
 
 // Reads each NAME=VALUE, and the `where` after them.
