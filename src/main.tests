@@ -349,6 +349,23 @@ test "a rule's name can't have an invisible character" with scenarios {
   })
 }
 
+test "a text that's tested for equality can't begin or end with a space" with scenarios {
+  message = "no cell begins or ends with a space. Take it out of the text"
+  rows = "time_ns,opcode,bytes,tenant\n0,write,1,\"web \"\n0,write,1,web\n0,write,1,db\n"
+  with_tool(() => {
+    write_file("rules", `others rate=1000 burst=1 where tenant != "web "`)
+    expect run_command("--summary rules -", input: rows)
+      == refusal(1, "line 1 of the rules: {message}")
+    write_file(
+      "rules",
+      "all rate=1000 burst=1 where true\n"
+        + "rest rate=1 burst=1 where bytes > 0 and not (tenant in (\"db\", \"\tweb\"))\n",
+    )
+    expect run_command("--summary rules -", input: two_writes)
+      == refusal(1, "line 2 of the rules: {message}")
+  })
+}
+
 test "a name may be in any alphabet, and a comment may have what a rule can't" with scenarios {
   rules = """
     \u{feff}# was:\u{a0}tenant = "web "
