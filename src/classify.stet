@@ -54,6 +54,28 @@ pub spec fn has_empty_text(filter: Filter) -> Bool {
   }
 }
 
+// Whether an `=`, `!=`, `in` or `not in` anywhere in the filter has a text that begins or ends with
+// a space or a tab, on either side.
+pub spec fn equates_padded_text(filter: Filter) -> Bool {
+  match filter {
+    :all_of(parts) | :any_of(parts) | :none_of(parts) => any part in parts {
+      equates_padded_text(part)
+    }
+    :compare(left, comparison, right) =>
+      comparison is :equal and (is_padded_text(left) or is_padded_text(right))
+    :one_of(operand, values) => is_padded_text(operand)
+      or any value in values { is_padded_text(:value(value)) }
+    :is_null(operand) => is_padded_text(operand)
+    :exists(_, inner) => equates_padded_text(inner)
+  }
+}
+
+spec fn is_padded_text(operand: Operand) -> Bool {
+  operand is :value(:text(text))
+    and text.size > 0
+    and (text[0] is ' ' | '\t' or text[text.size - 1] is ' ' | '\t')
+}
+
 // Fails if a rule names a column that the trace lacks, or its filter compares a number with a text
 // or has an empty text. This looks at every part of every rule, so a mistake is found even if no
 // submission would reach it.
@@ -73,6 +95,7 @@ pub fn check(rules: [Rule], columns: Columns) {
 // `filters.parse` limits how deep this recursion can go.
 fn check_filter(filter: Filter, columns: Columns, line: Size) {
   claim if succeeds { not has_empty_text(filter) }
+  claim if succeeds { not equates_padded_text(filter) }
 
   match filter {
     :all_of(parts) | :any_of(parts) | :none_of(parts) => for part in parts {

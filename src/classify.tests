@@ -70,6 +70,14 @@ test "another mistake in a comparison comes before its empty text" {
   expect mistake("'' in ('a', 7)") == "2: can't compare a text with a number"
 }
 
+test "any other mistake in a comparison comes before a space at the end of its text" {
+  expect mistake("bytes = '1 '") == "2: can't compare the number column bytes with a text"
+  expect mistake("' a' != size").starts_with("2: the trace has no size column")
+  expect mistake("tenant in (' a', 7)") == "2: can't compare the text column tenant with a number"
+  expect mistake(each("tenant in (' a', '')", "' a' = ''", "' a' not in ('')"))
+    == "2: no cell is an empty text. Match an empty cell with = null"
+}
+
 const operands: List<Text> = [
   "bytes", "priority", "tenant", "size", "tenant.name", "^bytes", "1", "1.5", "1e400", "'a'",
   "null", "true", "2027-01-07",
@@ -112,6 +120,12 @@ table Term      | text: Str {
   column        | "tenant"
   word          | "'a'"
   space         | "' '"
+  space_first   | "' a'"
+  space_last    | `"a "`
+  tab_first     | "'\ta'"
+  tab_last      | "'a\t'"
+  space_inside  | "'a \tb'"
+  no_break      | "'a\u{a0}'"
   double_quotes | `'""'`
   single_quotes | `"''"`
   escaped_quote | `"\""`
@@ -141,36 +155,50 @@ type Written =
   | both(Written, Written)
   | either(Written, Written)
 
-// Returns the filter's text, and adds each term that's in it to `terms`.
-fn Written.text(self, edit terms: List<Term>) -> Text {
+fn Written.text(self) -> Text {
   match self {
     :constant(value) => "{value}"
-    :compared(left, operator, right) => {
-      terms += [left, right]
-      "{left.text} {operator.symbol} {right.text}"
-    }
-    :null_test(term, is_negated) => {
-      terms.push(term)
-      "{term.text} {if is_negated { "!=" } else { "=" }} null"
-    }
+    :compared(left, operator, right) => "{left.text} {operator.symbol} {right.text}"
+    :null_test(term, is_negated) => "{term.text} {if is_negated { "!=" } else { "=" }} null"
     :listed(term, is_negated, items) => {
-      terms += [term] + items
       values = items.filter(item => item is not :column).map(item => item.text).join(", ")
       "{term.text} {if is_negated { "not in" } else { "in" }} ({values})"
     }
-    :negated(inner) => "not {inner.text(edit terms)}"
-    :both(a, b) => "({a.text(edit terms)} and {b.text(edit terms)})"
-    :either(a, b) => "({a.text(edit terms)} or {b.text(edit terms)})"
+    :negated(inner) => "not {inner.text()}"
+    :both(a, b) => "({a.text()} and {b.text()})"
+    :either(a, b) => "({a.text()} or {b.text()})"
   }
 }
 
-// The claims begin at the filter as it was parsed, and this begins at what was written.
-test "a filter on texts is refused if and only if one of them is empty" (written: Written) {
-  var terms = List<Term>()
-  filter = written.text(edit terms)
-  if terms.any(term => term is :empty | :empty_single) {
-    expect mistake(filter) == "2: no cell is an empty text. Match an empty cell with = null"
-  } else {
-    expect mistake(filter) == "none"
+// The message for the first comparison that has a mistake.
+fn Written.mistake(self) -> Text? {
+  match self {
+    :constant(_) => none
+    :compared(left, operator, right) => mistake_in([left, right], operator is :equal | :unequal)
+    :null_test(term, _) => mistake_in([term], true)
+    :listed(term, _, items) => mistake_in([term] + items, true)
+    :negated(inner) => inner.mistake()
+    :both(a, b) | :either(a, b) => a.mistake() else b.mistake()
   }
+}
+
+fn mistake_in(terms: [Term], is_equality: Bool) -> Text? {
+  if terms.any(term => term is :empty | :empty_single) {
+    return "2: no cell is an empty text. Match an empty cell with = null"
+  }
+
+  is_padded =
+    terms.any(term => term is :space | :space_first | :space_last | :tab_first | :tab_last)
+  if is_equality and is_padded {
+    return "2: no cell begins or ends with a space. Take it out of the text"
+  }
+
+  none
+}
+
+// The claims begin at the filter as it was parsed, and this begins at what was written.
+test "a filter on texts is refused if and only if one is empty, or is padded in an equality" (
+  written: Written,
+) {
+  expect mistake(written.text()) == (written.mistake() else "none")
 }

@@ -59,6 +59,11 @@ fn replay_texts(rules_text: Str, trace_text: Str, tick: Positive) -> Replay {
     every rule in result.rules { not classify.has_empty_text(rule.filter) }
   }
 
+  // Nor does one that tests for equality with a text that begins or ends with a space or a tab.
+  claim if succeeds {
+    every rule in result.rules { not classify.equates_padded_text(rule.filter) }
+  }
+
   // A replay would panic at a rule that doesn't fit the trace, so the check comes first.
   claim before replay.run(replayed, _, _) { classify.check(replayed, _) returned _ }
 
