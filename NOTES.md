@@ -25,6 +25,8 @@ here holds for both kinds.
 14. Every admission is at the submission's arrival or on a tick.
 15. Without `--tick`, every nanosecond is a tick, so the report is the same as with `--tick 1`.
 16. A rule whose name has an invisible character never gets as far as a report.
+17. Nor does a filter with a text that begins or ends with a space or a tab, on either side of `=`,
+    `!=`, `in` or `not in`.
 
 ## Other rules
 - A submission costs one token, or one for each byte if its rule says `cost=bytes`.
@@ -63,6 +65,8 @@ here holds for both kinds.
 - A filter that names a column that the trace lacks, compares a number with a text, or has an empty
   text anywhere, is a mistake in the rules, even if no submission would reach it. If a comparison
   has an empty text and another mistake, as `bytes = ""` does, the other one is reported.
+- So is a text that breaks rule 17, even in `" a" = null`. It's reported only if its comparison has
+  no other mistake, not even an empty text. A filter's comparisons are checked from left to right.
 - One column may have no name, but not two. A heading of only spaces, or only `:int`, has no name.
 - Spaces around a trace's cells are dropped. An empty cell fails every comparison but `= null`, and
   so it passes a negated one, such as `!= 3`.

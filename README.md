@@ -54,6 +54,9 @@ rule is one class, unless it has `per=`. Blank lines, and lines that begin with 
   `not` and parentheses. `where true` takes everything.
 - An empty cell is null, so no cell is an empty text, and `""` or `''` in a filter is a mistake.
   Write `tenant = null` or `tenant != null`.
+- A cell loses the spaces and tabs at its ends, so a text that begins or ends with one is a mistake
+  in `=`, `!=`, `in` and `not in`. Other comparisons allow it, so `starts_with "web "` finds
+  `web server`.
 
 ## A bucket for each tenant
 With `per=`, a rule stands for a class for each value of a column, so one tenant's flood doesn't
@@ -146,7 +149,8 @@ And for mistakes in the input:
   bad byte is found.
 - A replay never starts unless the filters have been checked. A filter with an empty text in it
   never gets as far as a report, and nor does a `per=` with a column that the trace lacks.
-- No rule whose name has an invisible character gets as far as a report.
+- No rule whose name has an invisible character gets as far as a report. Nor does one whose `=`,
+  `!=`, `in` or `not in` has a text that begins or ends with a space or a tab.
 - A replay only stops with an error if a row can't be read, or an admission would come after
   2^63 - 1 ns. No report is printed unless the replay reached the end of the trace.
 
@@ -157,8 +161,8 @@ replay takes.
 
 ## What's only tested
 - Reading the command line, the two files, the rules and the trace's header, and checking the
-  filters against its columns. That includes accepting every text that isn't empty, and taking the
-  tick to be 1 ns if there's no `--tick`.
+  filters against its columns. That includes telling a comment from a rule, accepting every other
+  name and text, and taking the tick to be 1 ns if there's no `--tick`.
 - Which rows count as mistakes, and which line each row is on.
 - That filters mean what this page says.
 - Printing the report, with its counts, its waits, the names of classes and the fields of unmetered

@@ -76,9 +76,9 @@ spec fn is_padded_text(operand: Operand) -> Bool {
     and (text[0] is ' ' | '\t' or text[text.size - 1] is ' ' | '\t')
 }
 
-// Fails if a rule names a column that the trace lacks, or its filter compares a number with a text
-// or has an empty text. This looks at every part of every rule, so a mistake is found even if no
-// submission would reach it.
+// Fails if a rule names a column that the trace lacks, or its filter compares a number with a text,
+// has an empty text or tests for equality with a padded one. This looks at every part of every
+// rule, so a mistake is found even if no submission would reach it.
 pub fn check(rules: [Rule], columns: Columns) {
   for rule in rules {
     if rule.per.first_where(name => not columns.has(name)) is some(missing) {
@@ -105,6 +105,10 @@ fn check_filter(filter: Filter, columns: Columns, line: Size) {
       check_comparison(left, comparison, right, columns, line)
       check_not_empty(left, line)
       check_not_empty(right, line)
+      if comparison is :equal {
+        check_not_padded(left, line)
+        check_not_padded(right, line)
+      }
     }
     :one_of(operand, values) => {
       _ = kind_of(operand, columns, line)
@@ -114,10 +118,13 @@ fn check_filter(filter: Filter, columns: Columns, line: Size) {
 
       check_not_empty(operand, line)
       for value in values { check_not_empty(:value(value), line) }
+      check_not_padded(operand, line)
+      for value in values { check_not_padded(:value(value), line) }
     }
     :is_null(operand) => {
       _ = kind_of(operand, columns, line)
       check_not_empty(operand, line)
+      check_not_padded(operand, line)
     }
     :exists(name, _) => fail BadLine {
       line,
@@ -147,10 +154,19 @@ fn check_comparison(
   }
 }
 
-// Call this last, so that any other mistake in the same comparison is the one that's reported.
+// Of one comparison's mistakes, a wrong column or kind is reported first, and then an empty text.
 fn check_not_empty(operand: Operand, line: Size) {
   if operand is :value(:text("")) {
     fail BadLine { line, message: "no cell is an empty text. Match an empty cell with = null" }
+  }
+}
+
+const padding = ascii_set(" \t")
+
+// This is only for an equality, since `starts_with "web "` can find `web server`.
+fn check_not_padded(operand: Operand, line: Size) {
+  if operand is :value(:text(text)) and text.trim_chars(padding).size < text.size {
+    fail BadLine { line, message: "no cell begins or ends with a space. Take it out of the text" }
   }
 }
 

@@ -37,7 +37,7 @@ test "an empty cell equals null, and nothing else" {
 }
 
 test "an empty cell passes a negated comparison" {
-  expect first_match(rules_for(["tenant != ' '"]), submission_of("0,flush,0,,")) == 0
+  expect first_match(rules_for(["tenant != 'a'"]), submission_of("0,flush,0,,")) == 0
 }
 
 test "only the case of ASCII letters is ignored" {

@@ -199,27 +199,18 @@ test "!= null takes just the submissions whose cell isn't empty" with scenarios 
   })
 }
 
-test "a text may be a space or have quotes, and a comment may have an empty one" with scenarios {
+test "a text can't be just a space, though a comment may have an empty one" with scenarios {
   rules = """
     # was: tenant = ""
     blank rate=1 burst=1 where tenant = " "
     quoted rate=1 burst=1 where tenant = "say \\"hi\\""
     """
   rows = "time_ns,opcode,bytes,tenant\n" + `0,read,512,"say ""hi"""` + "\n7,read,512,\n"
-  expected = """
-    class   admitted  refused  worst_wait_ns  worst_line
-    blank          0        0              -           -
-    quoted         1        0              0           2
-
-    Submissions that passed unmetered: 1
-
-    Rules that never matched: 1
-      blank (rules line 2): no submission passes its filter
-
-    """
+  message = "no cell begins or ends with a space. Take it out of the text"
   with_tool(() => {
     write_file("rules", rules)
-    expect run_command("--summary rules -", input: rows) == CommandResult { stdout: expected }
+    expect run_command("--summary rules -", input: rows)
+      == refusal(1, "line 2 of the rules: {message}")
   })
 }
 
