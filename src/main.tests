@@ -381,6 +381,46 @@ test "a name may be in any alphabet, and a comment may have what a rule can't" w
   })
 }
 
+// ## Long lists
+
+test "a long list can be in any order, and have repeats and decimals" with scenarios {
+  names = List.filled_by(40, i => "\"t{(78 - 2 * i).zero_pad(2)}\"").join(", ")
+  sizes = List.filled_by(40, i => "{512 * (i + 1)}").join(", ").replace("4096", "4096.0")
+  rules = """
+    gold rate=1000 burst=1 where tenant in ({names}, "t10", "db")
+    odd rate=1000 burst=1 where bytes not in ({sizes})
+    late rate=1000 burst=1 where tenant in ("zz", "t78", "t10")
+    """
+  rows = """
+    time_ns,opcode,bytes,tenant
+    0,write,512,t00
+    0,write,512,t78
+    0,write,100,t10
+    0,write,4096,t11
+    0,write,20480,DB
+    0,write,512,
+    0,write,513,t79
+    0,write,1,db
+    0,write,0,t1
+    """
+  expected = """
+    class  admitted  refused  worst_wait_ns  worst_line
+    gold          4        0        3000000           9
+    odd           2        0        1000000          10
+    late          0        0              -           -
+
+    Submissions that passed unmetered: 3
+
+    Rules that never matched: 1
+      late (rules line 3): shadowed, as when gold took trace line 3
+
+    """
+  with_tool(() => {
+    write_file("rules", rules)
+    expect run_command("--summary rules -", input: rows) == CommandResult { stdout: expected }
+  })
+}
+
 // ## A class for each value
 
 const two_tenants = "time_ns,opcode,bytes,tenant\n"
