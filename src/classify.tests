@@ -115,6 +115,29 @@ test "a filter of any depth is either refused or has an answer" {
   expect passes(all[0], submission_of("0,read,1,1,a")) == (depth % 2 == 0)
 }
 
+// Each of these is the same number as another, or so near that a float would be.
+const listed_numbers: List<Text> = [
+  "0", "-0.0", "1e-400", "1e400", "1.5", "1000", "1e3", "10000e-1", "1000.0000000000000000001",
+  "9007199254740992", "9007199254740993", "9007199254740993.0", "9223372036854775807",
+  "9.223372036854775807e18", "9223372036854775808", "-9223372036854775808",
+  "-9223372036854775808.0", "-9223372036854775809",
+]
+
+test "a number is in a list if and only if it's equal to one of its items" {
+  rows = (listed_numbers.filter(number => number.to_int() is not none) + [""]).map(
+    cell => submission_of("0,read,0,{cell},a")
+  )
+  for left in listed_numbers + ["priority"] {
+    for item in listed_numbers {
+      all = rules_for(["{left} in (7, {item})", "{left} not in ({item}, 7)", "{left} = {item}"])
+      for row in rows {
+        expect passes(all[0], row) == passes(all[2], row)
+        expect passes(all[1], row) != passes(all[2], row)
+      }
+    }
+  }
+}
+
 // Each of these is a text, as a filter writes it.
 table Term      | text: Str {
   column        | "tenant"

@@ -92,12 +92,24 @@ fn is_in_order<T: Ordered + Equal>(cell: T?, order: Order, value: T) -> Bool {
   }
 }
 
+// What comes after a number in a list. With a half, it's equal to no cell.
+table Spelling | suffix: Str {
+  plain        | ""
+  point        | ".0"
+  exponent     | "e0"
+  half         | ".5"
+}
+
+fn list_text(column: Str, is_negated: Bool, items: [Text]) -> Text {
+  "{column} {if is_negated { "not in" } else { "in" }} ({items.join(", ")})"
+}
+
 pub type Condition =
   | anything
   | number(NumberColumn, Order, Number)
   | word(TextColumn, Order, Word)
-  | number_in(NumberColumn, Number, Number)
-  | word_in(TextColumn, Word, Word)
+  | number_in(NumberColumn, is_negated: Bool, List<(Number, Spelling)>)
+  | word_in(TextColumn, is_negated: Bool, List<Word>)
   | no_number(NumberColumn)
   | no_word(TextColumn)
   | contains(TextColumn, Word)
@@ -112,8 +124,17 @@ fn Condition.text(self) -> Text {
     :anything => "true"
     :number(column, order, number) => "{column.name} {order.symbol} {number.value}"
     :word(column, order, word) => "{column.name} {order.symbol} '{word.text}'"
-    :number_in(column, a, b) => "{column.name} in ({a.value}, {b.value})"
-    :word_in(column, a, b) => "{column.name} in ('{a.text}', \"{b.text}\")"
+    :number_in(column, is_negated, items) => {
+      written = items.map(((number, spelling)) => "{number.value}{spelling.suffix}")
+      list_text(column.name, is_negated, written)
+    }
+    :word_in(column, is_negated, items) => {
+      written = List.filled_by(items.size, i => {
+        if i % 2 == 0 { "'{items[i].text}'" } else { "\"{items[i].text}\"" }
+      })
+
+      list_text(column.name, is_negated, written)
+    }
     :no_number(column) => "{column.name} = null"
     :no_word(column) => "{column.name} = null"
     :contains(column, word) => "{column.name} contains '{word.text}'"
@@ -132,8 +153,10 @@ fn Condition.accepts(self, row: Row) -> Bool {
     :anything => true
     :number(column, order, number) => is_in_order(row.number(column), order, number.value)
     :word(column, order, word) => is_in_order(row.word(column)?.text, order, word.text)
-    :number_in(column, a, b) => row.number(column) is some(cell) and [a.value, b.value].has(cell)
-    :word_in(column, a, b) => row.word(column) is some(cell) and [a, b].has(cell)
+    :number_in(column, is_negated, items) => is_negated != items.any(((number, spelling)) => {
+      spelling is not :half and row.number(column) == number.value
+    })
+    :word_in(column, is_negated, items) => is_negated != items.any(word => row.word(column) == word)
     :no_number(column) => row.number(column) is none
     :no_word(column) => row.word(column) is none
     :contains(column, word) => row.word(column)?.lower().contains(word.lower()) else false

@@ -25,3 +25,16 @@ expect_same() {
 
 names=$(list 5000 '"t%05d"')
 expect_same 'names' "tenant in ($names)" 'tenant < "t05000"'
+expect_same 'not in' "tenant not in ($names)" 'tenant >= "t05000"'
+expect_same 'numbers' "bytes in ($(list 5000 %d))" 'bytes < 5000'
+expect_same 'decimals' "bytes in ($(list 5000 %d.0), $(list 5000 %d.5))" 'bytes < 5000'
+expect_same 'no column' "'t04999' in ($names) and 0.5 not in ($(list 5000 %d))" true
+
+expect_same 'a larger filter' \
+  "opcode = 'read' or bytes > 9 and not (bytes = 10 or not tenant in ($names))" \
+  'bytes > 10 and bytes < 5000'
+
+# Every row is tried against a later rule for as long as none has passed its filter.
+later='true
+late rate=1 burst=1 where'
+expect_same 'a rule that never matches' "$later opcode in ($names)" "$later false"
