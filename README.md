@@ -52,6 +52,8 @@ rule is one class, unless it has `per=`. Blank lines, and lines that begin with 
   goes in quotes, and also has `contains`, `starts_with` and `like`, which alone ignore the case of
   A to Z. In a `like`, `%` is any run of characters and `_` is one. Join them with `and`, `or`,
   `not` and parentheses. `where true` takes everything.
+- A list can be long. With 5,000 names in an `in` or a `not in`, two million submissions take about
+  a second.
 - An empty cell is null, so no cell is an empty text, and `""` or `''` in a filter is a mistake.
   Write `tenant = null` or `tenant != null`.
 - A cell loses the spaces and tabs at its ends, so a text that begins or ends with one is a mistake
@@ -122,6 +124,8 @@ For any trace that's replayed to its end, with any rates, bursts, times and tick
 - A submission is charged to one class of the first rule whose filter it passes, and to no other.
   It's refused if it costs more than that rule's burst, and otherwise admitted. If it passes no
   filter, it's unmetered.
+- A cell is `in` a list if and only if it's equal to one of its items, wherever that list is in a
+  filter.
 - Two submissions share a bucket if and only if they go to the same rule and are equal in each of
   its `per=` columns. A class's waits depend only on the tick and on its own rate, burst and
   submissions.
@@ -155,9 +159,9 @@ And for mistakes in the input:
   2^63 - 1 ns. No report is printed unless the replay reached the end of the trace.
 
 The proofs about a replay start from the rules and columns after they've been read, and end before
-the report is printed. They rely on the CSV library to split the trace into rows, and on the filter
-library to say whether a submission passes a filter. They don't rule out a crash, or say how long a
-replay takes.
+the report is printed. They rely on the CSV library to split the trace into rows, on the filter
+library for all of a filter but a column's lists, and on the decimal library to say that `4096.0` is
+4096. They don't rule out a crash, or say how long a replay takes.
 
 ## What's only tested
 - Reading the command line, the two files, the rules and the trace's header, and checking the
@@ -175,5 +179,5 @@ The tests draw rules, traces and ticks, with filters and `per=` on every kind of
 empty cells. They compare replays with two models in [src/model.tests](src/model.tests). One steps a
 nanosecond at a time, and the other takes any numbers up to 2^63 - 1. They also compare each printed
 line with the model's, and read the printed numbers and fields back. Scripts run two million
-submissions among 100,000 tenants through the built program, a million on a tick, and 300,000 rules
-or columns.
+submissions among 100,000 tenants through the built program, a million on a tick, two million against
+lists of 5,000, and 300,000 rules or columns.

@@ -1,6 +1,7 @@
 // Decides which rule a submission belongs to.
 import filters { Comparison, Filter, Operand }
 import ./input { BadLine }
+import ./matcher { is_passed }
 import ./rules { Rule }
 import ./submissions { Columns, Kind, Submission }
 
@@ -9,15 +10,15 @@ import ./submissions { Columns, Kind, Submission }
 pub spec fn is_first_match(rules: [Rule], submission: Submission, chosen: Size?) -> Bool {
   if chosen is some(first) {
     first < rules.size
-      and rules[first].filter.matches(submission.fields) == some(true)
-      and every i in 0..first { rules[i].filter.matches(submission.fields) == some(false) }
+      and is_match(rules[first], submission)
+      and every i in 0..first { not is_match(rules[i], submission) }
   } else {
-    every rule in rules { rule.filter.matches(submission.fields) == some(false) }
+    every rule in rules { not is_match(rule, submission) }
   }
 }
 
 pub spec fn is_match(rule: Rule, submission: Submission) -> Bool {
-  rule.filter.matches(submission.fields) == some(true)
+  is_passed(rule.matcher.filter, submission.fields)
 }
 
 // The position of the submission's rule, or none if it has none.
@@ -38,8 +39,7 @@ pub fn first_match(rules: [Rule], submission: Submission) -> Size? {
 }
 
 pub fn passes(rule: Rule, submission: Submission) -> Bool {
-  rule.filter.matches(submission.fields)
-    else panic("the filter was checked against the trace's columns")
+  rule.matcher.matches(submission.fields)
 }
 
 // Whether an empty text is anywhere in the filter.
@@ -85,8 +85,8 @@ pub fn check(rules: [Rule], columns: Columns) {
       fail BadLine { line: rule.line, message: "in per=, the trace has no {missing} column" }
     }
 
-    check_filter(rule.filter, columns, rule.line)
-    if rule.filter.paths() is none {
+    check_filter(rule.matcher.filter, columns, rule.line)
+    if rule.matcher.filter.paths() is none {
       fail BadLine { line: rule.line, message: "the filter is nested too deeply" }
     }
   }

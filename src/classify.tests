@@ -98,7 +98,9 @@ test "any comparison that's accepted has an answer for every row" {
   for filter in filter_texts {
     all = rules_for([filter]) catch _ { continue }
     accepted += 1
-    for row in rows { expect all[0].filter.matches(row.fields) is not none }
+    for row in rows {
+      expect all[0].matcher.filter.matches(row.fields) == passes(all[0], row)
+    }
   }
 
   expect accepted > 100

@@ -56,12 +56,12 @@ fn replay_texts(rules_text: Str, trace_text: Str, tick: Positive) -> Replay {
 
   // A filter with an empty text in it never gets as far as a report.
   claim if succeeds {
-    every rule in result.rules { not classify.has_empty_text(rule.filter) }
+    every rule in result.rules { not classify.has_empty_text(rule.matcher.filter) }
   }
 
   // Nor does one that tests for equality with a text that begins or ends with a space or a tab.
   claim if succeeds {
-    every rule in result.rules { not classify.equates_padded_text(rule.filter) }
+    every rule in result.rules { not classify.equates_padded_text(rule.matcher.filter) }
   }
 
   // A replay would panic at a rule that doesn't fit the trace, so the check comes first.

@@ -6,6 +6,7 @@ import scan
 import unicode
 import ./bucket { Limit, Positive }
 import ./input { BadLine }
+import ./matcher { Matcher }
 
 // Whether a token pays for a whole submission, or for one of its bytes.
 pub type Cost = ops | bytes
@@ -18,7 +19,7 @@ pub data Rule {
   limit: Limit,
   cost: Cost,
   per: List<Text>,
-  filter: filters.Filter,
+  matcher: Matcher,
 }
 
 const spaces = ascii_set(" \t")
@@ -80,7 +81,7 @@ fn parse_rule(written: Str, line: Size) -> Rule {
     fail BadLine { line, message: "in the filter, {e.public_message()}" }
   }
 
-  Rule { line, name, limit: Limit { rate, burst }, cost, per, filter }
+  Rule { line, name, limit: Limit { rate, burst }, cost, per, matcher: Matcher.new(filter) }
 }
 
 fn check_name(name: Str, line: Size) {

@@ -11,7 +11,7 @@ test "rules keep their order and their lines" {
   )
   expect all.map(rule => (rule.line, rule.name, rule.limit, rule.cost))
     == [(3, "z", Limit { rate: 5, burst: 2 }, :ops), (4, "a", Limit { rate: 9, burst: 7 }, :bytes)]
-  expect all[1].filter == filters.compare("tenant", :equal, :text("where # rate=1"))
+  expect all[1].matcher.filter == filters.compare("tenant", :equal, :text("where # rate=1"))
 }
 
 test "a file may have no rules" { expect parse("# nothing yet\n").is_empty() }
