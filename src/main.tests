@@ -381,6 +381,42 @@ test "a name may be in any alphabet, and a comment may have what a rule can't" w
   })
 }
 
+// ## Rows that span lines
+
+test "two stray quotes get a note, before any other" with scenarios {
+  rows = """
+    time_ns,opcode,bytes,tenant
+    9,write,1,"db"
+    5,write,1,"a
+    6,write,1,b
+    7,write,1,c"
+    9,write,1,"x
+    y"
+
+    """
+  expected = """
+    class   admitted  refused  worst_wait_ns  worst_line
+    writes         3        0        2000000           6
+    Note: a quoted cell has a line break, first in the row on trace line 3. The lines that it joins count as one row.
+    Note: time goes backward in writes, first on trace line 3. Its submissions still leave in trace order.
+
+    Admitted by writes:
+      line  arrival_ns  admitted_ns  wait_ns
+         2           9            9        0
+         3           5      1000009  1000004
+         6           9      2000009  2000000
+
+    Submissions that passed unmetered: 0
+
+    Rules that never matched: 0
+
+    """
+  with_tool(() => {
+    write_file("rules", `writes rate=1000 burst=1 where opcode = "write"`)
+    expect run_command("rules -", input: rows) == CommandResult { stdout: expected }
+  })
+}
+
 // ## Long lists
 
 test "a long list can be in any order, and have repeats and decimals" with scenarios {
