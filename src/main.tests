@@ -417,6 +417,60 @@ test "two stray quotes get a note, before any other" with scenarios {
   })
 }
 
+// Ways to write a cell or a heading. A line break at its end is dropped from its value.
+table Wrapping | opening: Str | closing: Str {
+  bare         | ""           | ""
+  quoted       | "\""         | "\""
+  lf_first     | "\"\n"       | "\""
+  lf_last      | "\""         | "\n\""
+  crlf_last    | "\""         | "\r\n\""
+  cr_last      | "\""         | "\r\""
+}
+
+// `blank_above` is a blank line, and `inside` goes in the middle of the last cell.
+data Spread { blank_above: Bool, first: Wrapping, last: Wrapping, inside: Good, is_crlf: Bool }
+
+fn Spread.row(self, first: Str, middle: Str, last: Str) -> Text {
+  inside = if @last is :bare { "" } else { @inside.text.replace("\"", "\"\"") }
+  "{@first.opening}{first}{@first.closing},{middle},{@last.opening}{last}{inside}z{@last.closing}"
+}
+
+test "there's a note if and only if the header or a row spans lines, and it names the first" (
+  header: Spread,
+  rows: List<Spread>,
+  is_header_plain: Bool,
+  has_last_ending: Bool,
+) with scenarios {
+  top = if is_header_plain { Spread { ..header, first: :bare, last: :bare } } else { header }
+  var text = "", notes = List<Text>()
+  for i, spread in [top] + rows {
+    ending = if spread.is_crlf { "\r\n" } else { "\n" }
+    if spread.blank_above { text.add(ending) }
+    row = if i == 0 { spread.row("time_ns", "bytes", "a") } else { spread.row("0", "{i % 3}", "a") }
+    if row.contains("\n") and notes.is_empty() {
+      notes.push(
+        "Note: a quoted cell has a line break, first in the row on trace line"
+          + " {text.count("\n") + 1}. The lines that it joins count as one row."
+      )
+    }
+
+    text.add(row)
+    if i < rows.size or has_last_ending { text.add(ending) }
+  }
+
+  with_tool(() => {
+    // By its bytes, a row is unmetered, admitted or refused.
+    write_file("rules", "a rate=1 burst=1 cost=bytes where bytes > 0")
+    for options in ["", "--summary"] {
+      result = run_command("{options} rules -", input: text)
+      below_table = result.stdout.lines()[2..]
+      expect result.exit_code == 0
+      expect below_table.filter(line => line.starts_with("Note:")).map(line => copy line) == notes
+      expect below_table[0] == (notes.first() else "")
+    }
+  })
+}
+
 // ## Long lists
 
 test "a long list can be in any order, and have repeats and decimals" with scenarios {
