@@ -27,6 +27,7 @@ here holds for both kinds.
 16. A rule whose name has an invisible character never gets as far as a report.
 17. Nor does a filter with a text that begins or ends with a space or a tab, on either side of `=`,
     `!=`, `in` or `not in`.
+18. A report has the note about a line break if and only if a row or the header spans lines.
 
 ## Other rules
 - A submission costs one token, or one for each byte if its rule says `cost=bytes`.
@@ -70,7 +71,8 @@ here holds for both kinds.
 - One column may have no name, but not two. A heading of only spaces, or only `:int`, has no name.
 - Spaces around a trace's cells are dropped. An empty cell fails every comparison but `= null`, and
   so it passes a negated one, such as `!= 3`.
-- In a quoted cell, spaces inside the quotes are dropped too.
+- In a quoted cell, spaces inside the quotes are dropped too. So is a line break at either end,
+  though it still gets the note. A CR with no LF gets none.
 - The unmetered list writes a text as a filter does, with a backslash before a quote or a backslash.
   A column's name is in backticks if it has a space, an `=`, a quote or a backtick.
 - Numbers go up to 2^63 - 1. An admission later than that many nanoseconds is a mistake in the

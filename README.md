@@ -118,9 +118,16 @@ text unless their heading ends in `:int`, as in `sector:int`. Match an empty cel
 A trace that isn't strict CSV in UTF-8 is refused, and never repaired. That includes a space outside
 a quoted cell, as in `1, "x"`, two columns with no name, and a single byte that isn't UTF-8.
 
+A quoted cell may have a line break, so two stray quotes make the lines between them into one row.
+If any cell has an LF, even in the header, this comes straight after the table, also in a summary.
+It names the line where the first such row begins.
+
+    Note: a quoted cell has a line break, first in the row on trace line 2. The lines that it joins count as one row.
+
 ## What's proved
 For any trace that's replayed to its end, with any rates, bursts, times and tick:
 - Every row below the header is replayed as one submission, in order, with the values in its cells.
+- A row that spans lines is noticed if and only if a cell or a heading has an LF.
 - A submission is charged to one class of the first rule whose filter it passes, and to no other.
   It's refused if it costs more than that rule's burst, and otherwise admitted. If it passes no
   filter, it's unmetered.
@@ -167,7 +174,8 @@ library for all of a filter but a column's lists, and on the decimal library to 
 - Reading the command line, the two files, the rules and the trace's header, and checking the
   filters against its columns. That includes telling a comment from a rule, accepting every other
   name and text, and taking the tick to be 1 ns if there's no `--tick`.
-- Which rows count as mistakes, and which line each row is on.
+- Which rows count as mistakes, which line each row is on, and which line the note about a line
+  break names.
 - That filters mean what this page says.
 - Printing the report, with its counts, its waits, the names of classes and the fields of unmetered
   submissions. That includes putting each row, list and note in its place.

@@ -17,6 +17,13 @@ pub type Detail = summary | full
 pub fn write<E>(replay: Replay, detail: Detail, top: Positive?, print: fn(Str) fails E) {
   ranks = replay.classes.map(classes => totals.rank(classes))
   for line in class_table(replay, ranks, top).lines() { print(line) }
+  if replay.first_joined is some(line) {
+    print(
+      "Note: a quoted cell has a line break, first in the row on trace line {line}."
+        + " The lines that it joins count as one row."
+    )
+  }
+
   for_each_class(replay, ranks, (rule, key, meter) => write_note(rule, key, meter, print))
   if detail is :full {
     for_each_class(replay, ranks, (rule, key, meter) => write_lists(rule, key, meter, print))

@@ -107,13 +107,28 @@ fn quoted(text: Str, mark: Char) -> Text {
   written
 }
 
-pub type Trace { reader: csv.Reader, pub readonly columns: Columns }
+// `first_joined` is the line on which the first row that spans lines begins, of those that have
+// been read. The header counts as a row.
+pub type Trace {
+  reader: csv.Reader,
+  pub readonly columns: Columns,
+  pub readonly first_joined: Size?,
+}
   claim @reader.separator_byte() == ',' and not @reader.is_exact()
 
 // The cells of each row of a trace's text, after its header.
 pub spec fn rows_of(text: [u8]) -> [List<List<u8>>] {
   table = csv.table_of(csv.without_bom(text, true), ',')
   table[min(1, table.size)..]
+}
+
+// Whether a cell has an LF, in a trace's header or in any of its rows.
+pub spec fn has_joined_lines(text: [u8]) -> Bool {
+  any row in csv.table_of(csv.without_bom(text, true), ',') { is_joined(row) }
+}
+
+pub spec fn is_joined(row: [List<u8>]) -> Bool {
+  any cell in row { cell.has('\n') }
 }
 
 // The cells of each row that hasn't been read yet.
@@ -142,6 +157,10 @@ spec fn is_cell(value: filters.Value, kind: Kind, cell: [u8]) -> Bool {
 
 pub fn Trace.open(text: Str) -> Trace {
   claim if succeeds { result.rows_left() == rows_of(text) }
+  claim if succeeds {
+    has_joined_lines(text)
+      == (result.first_joined is not none or any row in rows_of(text) { is_joined(row) })
+  }
 
   reader = csv.named_reader(text, ',') catch e {
     // The library takes a heading such as " " or ":int" for a name.
@@ -166,8 +185,12 @@ pub fn Trace.open(text: Str) -> Trace {
     }
   }
 
-  Trace { reader, columns }
+  first_joined = if spans_lines(reader.names) { some(reader.line) } else { none }
+  Trace { reader, columns, first_joined }
 }
+
+// Pass the cells before they're trimmed, since that drops a line break at either end.
+fn spans_lines(cells: [Text]) -> Bool { cells.any(cell => cell.has('\n')) }
 
 fn parse_heading(heading: Str) -> (Str, Kind) {
   if heading.strip_suffix(number_suffix) is some(name) { return (name, :number) }
@@ -192,10 +215,21 @@ pub fn Trace.next(edit self) -> Submission? {
       and submission.line == @reader.line
   }
 
+  claim if succeeds {
+    @first_joined
+      == if result is some(submission) and is_joined((old self).rows_left()[0]) {
+        some(old @first_joined else submission.line)
+      } else {
+        old @first_joined
+      }
+  }
+
   has_row = @reader.next() catch e { fail bad_csv(e) }
   if not has_row { return none }
 
   line = @reader.line
+  if @first_joined is none and spans_lines(@reader.row) { @first_joined = line }
+
   var fields = filters.Record(), position = 0
   fields.reserve(@columns.size)
   for name, kind in @columns {
