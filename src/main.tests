@@ -155,6 +155,14 @@ test "a message about a column with no name says so" with scenarios {
   })
 }
 
+test "a message about a filter writes the column with no name as two backticks" with scenarios {
+  with_tool(() => {
+    write_file("rules", "w rate=1 burst=1 where `` = 3\n")
+    expect run_command("rules -", input: "time_ns,bytes,\n0,1,x\n")
+      == refusal(1, "line 1 of the rules: can't compare the text column `` with a number")
+  })
+}
+
 const half_tagged = "time_ns,opcode,bytes,tenant\n"
   + "0,write,4096,db\n0,flush,0,\n0,write,4096,\"\"\n0,write,4096,db\n"
 
