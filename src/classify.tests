@@ -3,11 +3,11 @@ import ./submissions { Trace }
 
 const header = "time_ns,opcode,bytes,priority,tenant\n"
 
-fn rules_for(filter_texts: [Str]) -> List<Rule> {
+fn rules_for(filter_texts: [Str], columns: Str = header) -> List<Rule> {
   var text = ""
   for i, filter in filter_texts { text.add("c{i} rate=1 burst=1 where {filter}\n") }
   all = rules.parse(text)
-  check(all, Trace.open(header).columns)
+  check(all, Trace.open(columns).columns)
   all
 }
 
@@ -17,8 +17,8 @@ fn submission_of(row: Str) -> Submission {
   reader.next() else panic("there's one row")
 }
 
-fn mistake(filter: Str) -> Text {
-  _ = rules_for(["true", filter]) catch e { return "{e.line}: {e.message}" }
+fn mistake(filter: Str, columns: Str = header) -> Text {
+  _ = rules_for(["true", filter], columns) catch e { return "{e.line}: {e.message}" }
   "none"
 }
 
@@ -104,6 +104,25 @@ test "any comparison that's accepted has an answer for every row" {
   }
 
   expect accepted > 100
+}
+
+test "a message has two backticks for the column with no name, wherever it would name another" {
+  // The trace lacks the column, or it holds text, or it holds numbers.
+  named = each("time_ns,bytes,tenant", "time_ns,bytes,tenant,zz", "time_ns,bytes,tenant,zz:int")
+  var filter_texts: List<Text> = ["zz", "zz = null", "zz.any()", "zz in ()"]
+  for column in ["zz", "zz.id", "^zz"] {
+    for other in operands + ["zz"] {
+      filter_texts.push("{column} in ({other})")
+      for comparison in comparisons {
+        filter_texts += ["{column} {comparison} {other}", "{other} {comparison} {column}"]
+      }
+    }
+  }
+
+  for filter in filter_texts {
+    expected = mistake(filter, named).replace("zz", "``")
+    expect mistake(filter.replace("zz", "``"), named.replace("zz", "")) == expected
+  }
 }
 
 test "a filter of any depth is either refused or has an answer" {
