@@ -69,6 +69,7 @@ here holds for both kinds.
 - So is a text that breaks rule 17, even in `" a" = null`. It's reported only if its comparison has
   no other mistake, not even an empty text. A filter's comparisons are checked from left to right.
 - One column may have no name, but not two. A heading of only spaces, or only `:int`, has no name.
+  A message about a filter writes that column as two backticks.
 - Spaces around a trace's cells are dropped. An empty cell fails every comparison but `= null`, and
   so it passes a negated one, such as `!= 3`.
 - In a quoted cell, spaces inside the quotes are dropped too. So is a line break at either end,

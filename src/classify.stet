@@ -1,5 +1,5 @@
 // Decides which rule a submission belongs to.
-import filters { Comparison, Filter, Operand }
+import filters { Comparison, Filter, Name, Operand }
 import ./input { BadLine }
 import ./matcher { is_passed }
 import ./rules { Rule }
@@ -128,7 +128,7 @@ fn check_filter(filter: Filter, columns: Columns, line: Size) {
     }
     :exists(name, _) => fail BadLine {
       line,
-      message: "{name.text} has no parts. Put a column's name in backticks if it has a dot",
+      message: "{shown(name)} has no parts. Put a column's name in backticks if it has a dot",
     }
   }
 }
@@ -175,7 +175,7 @@ fn kind_of(operand: Operand, columns: Columns, line: Size) -> Kind {
     :field(name) if name.levels_up > 0 => fail BadLine { line, message: "a name can't have a ^" }
     :field(name) => columns.get(name.text) else fail BadLine {
       line,
-      message: "the trace has no {name.text} column. If that's a text, put it in quotes",
+      message: "the trace has no {shown(name)} column. If that's a text, put it in quotes",
     }
     :value(:int(_) | :float(_) | :decimal(_)) => :number
     :value(:text(_)) => :text
@@ -187,5 +187,9 @@ fn kind_of(operand: Operand, columns: Columns, line: Size) -> Kind {
 }
 
 fn describe(operand: Operand, kind: Kind) -> Text {
-  if operand is :field(name) { "the {kind.name} column {name.text}" } else { "a {kind.name}" }
+  if operand is :field(name) { "the {kind.name} column {shown(name)}" } else { "a {kind.name}" }
+}
+
+fn shown(name: Name) -> Str {
+  if name.text.is_empty() { "``" } else { name.text }
 }
