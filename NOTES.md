@@ -46,6 +46,7 @@ here holds for both kinds.
 - One that waits only for its turn also leaves on a tick, even if it's free, or the one ahead of it
   left between ticks and time went backward. Several can leave on the same tick.
 - A trace that isn't strict CSV in UTF-8 is refused, and never repaired.
+- A trace's last line needs no line ending, so one that's cut short in its last cell gets no note.
 - Waiting is for tokens and for earlier submissions of the same class. The device itself takes no
   time, and classes don't hold each other up.
 - Tokens refill evenly, and fractions of one are kept, up to the burst.
@@ -70,6 +71,7 @@ here holds for both kinds.
   no other mistake, not even an empty text. A filter's comparisons are checked from left to right.
 - One column may have no name, but not two. A heading of only spaces, or only `:int`, has no name.
   A message about a filter writes that column as two backticks.
+- A space before a heading's `:int` is part of the column's name.
 - Spaces around a trace's cells are dropped. An empty cell fails every comparison but `= null`, and
   so it passes a negated one, such as `!= 3`.
 - In a quoted cell, spaces inside the quotes are dropped too. So is a line break at either end,
@@ -85,6 +87,7 @@ here holds for both kinds.
   are checked.
 - A class's name has its values as the unmetered list writes them, and `null` for an empty cell.
   Control characters are replaced there too, so two classes that differ only in those look alike.
+- The table's first column is as wide as its longest name, with no limit.
 - The classes that `--top` folds away keep their lists and notes. Its N goes up to 2^63 - 1.
 - A `per=` rule that was no submission's first match has no classes, and so no rows under it.
 - The first mistake ends the run, and no report is printed.

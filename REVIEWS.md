@@ -1,4 +1,6 @@
 # Reviews
+Both bugs below have since been fixed. Of the questions, a text with a space at its end is now
+refused, and a line break in a cell gets a note. The owner decided that the rest stay as they are.
 
 ## 2027-01-07, second review, at f70fc74
 One new bug, which is small and needs an invisible character in the rules. No crash was found. The
