@@ -80,6 +80,18 @@ spec fn is_padded_text(operand: Operand) -> Bool {
 // has an empty text or tests for equality with a padded one. This looks at every part of every
 // rule, so a mistake is found even if no submission would reach it.
 pub fn check(rules: [Rule], columns: Columns) {
+  claim if succeeds {
+    every rule in rules, name in rule.per { columns.has(name) }
+  }
+
+  claim if succeeds {
+    every rule in rules { not has_empty_text(rule.matcher.filter) }
+  }
+
+  claim if succeeds {
+    every rule in rules { not equates_padded_text(rule.matcher.filter) }
+  }
+
   for rule in rules {
     if rule.per.first_where(name => not columns.has(name)) is some(missing) {
       fail BadLine { line: rule.line, message: "in per=, the trace has no {missing} column" }
