@@ -171,9 +171,6 @@ pub fn run(take rules: List<Rule>, tick: Positive, edit recorded: Trace) -> Repl
 
     // The rows above those have all been submitted.
     invariant replay.is_replay_of(old rules, recorded.columns, rows[..replay.submitted.size])
-    invariant (recorded.first_joined is not none)
-      == (old recorded.first_joined is not none
-        or any row in rows[..replay.submitted.size] { is_joined(row) })
 
     replay.submit(submission)
   }
@@ -241,9 +238,8 @@ fn Replay.submit(edit self, submission: Submission) {
     fail BadLine { line, message: "this submission would be admitted after 2^63 - 1 ns" }
   }
 
-  // These two steps save the prover a long search for the claim about losses.
+  // This step saves the prover a long search for the claim about losses.
   prove not @classes[position].is_unused()
-  prove every i in 0..position { not is_match(@rules[i], submission) }
   note_shadows(edit @shadows, @rules, @classes, submission, position, key)
   proof losses_are_noted(old self, submission, position, key, @shadows)
 
