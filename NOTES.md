@@ -61,7 +61,7 @@ here holds for both kinds.
   cell. A character that's cut short is bad on the line where it begins.
 - Two rules can't have the same name. A name is one word, with no `=`.
 - Spaces, tabs, form feeds and CRs at the ends of a line of the rules are dropped, so they aren't
-  part of a name. Only one byte-order mark is skipped, and a second straight after it is part of one.
+  part of a name. If the file begins with two byte-order marks, only the first is skipped.
 - A name's first invisible character is reported before its line's other mistakes, except a wrong
   line ending.
 - A filter that names a column that the trace lacks, compares a number with a text, or has an empty

@@ -127,7 +127,8 @@ It names the line where the first such row begins.
 ## What's proved
 For any trace that's replayed to its end, with any rates, bursts, times and tick:
 - Every row below the header is replayed as one submission, in order, with the values in its cells.
-- A row that spans lines is noticed if and only if a cell or a heading has an LF.
+- The replay finds a row that spans lines if and only if a cell or a heading has an LF. Printing the
+  note about it is only tested.
 - A submission is charged to one class of the first rule whose filter it passes, and to no other.
   It's refused if it costs more than that rule's burst, and otherwise admitted. If it passes no
   filter, it's unmetered.
@@ -167,8 +168,9 @@ And for mistakes in the input:
 
 The proofs about a replay start from the rules and columns after they've been read, and end before
 the report is printed. They rely on the CSV library to split the trace into rows, on the filter
-library for all of a filter but a column's lists, and on the decimal library to say that `4096.0` is
-4096. They don't rule out a crash, or say how long a replay takes.
+library for every comparison but a column's `in` and `not in`, and on the decimal library to say
+which whole number a list's `4096.0` is. They don't rule out a crash, or say how long a replay
+takes.
 
 ## What's only tested
 - Reading the command line, the two files, the rules and the trace's header, and checking the
@@ -187,5 +189,5 @@ The tests draw rules, traces and ticks, with filters and `per=` on every kind of
 empty cells. They compare replays with two models in [src/model.tests](src/model.tests). One steps a
 nanosecond at a time, and the other takes any numbers up to 2^63 - 1. They also compare each printed
 line with the model's, and read the printed numbers and fields back. Scripts run two million
-submissions among 100,000 tenants through the built program, a million on a tick, two million against
-lists of 5,000, and 300,000 rules or columns.
+submissions among 100,000 tenants through the built program, a million on a tick, two million
+against lists of 5,000, and 300,000 rules or columns.
