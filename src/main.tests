@@ -17,6 +17,9 @@ fn with_tool(scene: fn()) {
   )
 }
 
+// The columns of most tests' traces.
+const trace_header = "time_ns,opcode,bytes,tenant"
+
 fn refusal(exit_code: u8, message: Str) -> CommandResult {
   CommandResult { exit_code, stderr: "opthrottle: {message}\n" }
 }
@@ -86,7 +89,7 @@ test "rounding up to whole nanoseconds adds up if each one costs the whole burst
     """
   with_tool(() => {
     write_file("rules", "all rate=3 burst=1 where true\n")
-    rows = "time_ns,opcode,bytes,tenant\n" + "0,read,512,db\n".repeat(4)
+    rows = "{trace_header}\n" + "0,read,512,db\n".repeat(4)
     expect run_command("{each("", "--tick 1")} rules -", input: rows)
       == CommandResult { stdout: expected }
   })
@@ -163,8 +166,8 @@ test "a message about a filter writes the column with no name as two backticks" 
   })
 }
 
-const half_tagged = "time_ns,opcode,bytes,tenant\n"
-  + "0,write,4096,db\n0,flush,0,\n0,write,4096,\"\"\n0,write,4096,db\n"
+const half_tagged =
+  "{trace_header}\n" + "0,write,4096,db\n0,flush,0,\n0,write,4096,\"\"\n0,write,4096,db\n"
 
 test "an empty text in a filter is a mistake, even if no submission would reach it" with scenarios {
   message = "no cell is an empty text. Match an empty cell with = null"
@@ -179,7 +182,7 @@ test "an empty text in a filter is a mistake, even if no submission would reach 
       "# nothing gets past all\nall rate=1 burst=1 where true\n"
         + `rest rate=1 burst=1 where not (bytes > 0 or tenant in ("db", ''))`,
     )
-    expect run_command("rules -", input: "time_ns,opcode,bytes,tenant\n")
+    expect run_command("rules -", input: "{trace_header}\n")
       == refusal(1, "line 3 of the rules: {message}")
   })
 }
@@ -213,7 +216,7 @@ test "a text can't be just a space, though a comment may have an empty one" with
     blank rate=1 burst=1 where tenant = " "
     quoted rate=1 burst=1 where tenant = "say \\"hi\\""
     """
-  rows = "time_ns,opcode,bytes,tenant\n" + `0,read,512,"say ""hi"""` + "\n7,read,512,\n"
+  rows = "{trace_header}\n" + `0,read,512,"say ""hi"""` + "\n7,read,512,\n"
   message = "no cell begins or ends with a space. Take it out of the text"
   with_tool(() => {
     write_file("rules", rules)
@@ -326,7 +329,7 @@ test "damaged input doesn't hang or crash the program" (
 
 // ## Characters that can't be seen
 
-const two_writes = "time_ns,opcode,bytes,tenant\n0,write,1,db\n0,write,1,db\n"
+const two_writes = "{trace_header}\n0,write,1,db\n0,write,1,db\n"
 
 test "a rule's name can't have an invisible character" with scenarios {
   message = "a rule's name has the invisible character"
@@ -350,7 +353,7 @@ test "a rule's name can't have an invisible character" with scenarios {
 
 test "a text that's tested for equality can't begin or end with a space" with scenarios {
   message = "no cell begins or ends with a space. Take it out of the text"
-  rows = "time_ns,opcode,bytes,tenant\n0,write,1,\"web \"\n0,write,1,web\n0,write,1,db\n"
+  rows = "{trace_header}\n0,write,1,\"web \"\n0,write,1,web\n0,write,1,db\n"
   with_tool(() => {
     write_file("rules", `others rate=1000 burst=1 where tenant != "web "`)
     expect run_command("--summary rules -", input: rows)
@@ -371,7 +374,7 @@ test "a name may be in any alphabet, and a comment may have what a rule can't" w
     écritures rate=1000 burst=1 where tenant starts_with "web "
     quoted rate=1000 burst=1 where tenant = "say \\"hi\\""
     """
-  rows = "time_ns,opcode,bytes,tenant\n0,write,1,web server\n0,write,1,web\n0,write,1,web cache\n"
+  rows = "{trace_header}\n0,write,1,web server\n0,write,1,web\n0,write,1,web cache\n"
     + `5,read,1,"say ""hi"""`
   expected = """
     class      admitted  refused  worst_wait_ns  worst_line
@@ -393,7 +396,7 @@ test "a name may be in any alphabet, and a comment may have what a rule can't" w
 
 test "two stray quotes get a note, before any other" with scenarios {
   rows = """
-    time_ns,opcode,bytes,tenant
+    {trace_header}
     9,write,1,"db"
     5,write,1,"a
     6,write,1,b
@@ -490,7 +493,7 @@ test "a long list can be in any order, and have repeats and decimals" with scena
     late rate=1000 burst=1 where tenant in ("zz", "t78", "t10")
     """
   rows = """
-    time_ns,opcode,bytes,tenant
+    {trace_header}
     0,write,512,t00
     0,write,512,t78
     0,write,100,t10
@@ -521,7 +524,7 @@ test "a long list can be in any order, and have repeats and decimals" with scena
 
 // ## A class for each value
 
-const two_tenants = "time_ns,opcode,bytes,tenant\n"
+const two_tenants = "{trace_header}\n"
   + "0,write,4096,web\n0,write,4096,db\n0,write,4096,db\n0,write,4096,db\n5,read,512,db\n"
 
 test "each tenant has its own bucket, row and list" with scenarios {
@@ -598,7 +601,7 @@ test "each class has its own note and refusals, in the table's order" with scena
     w rate=1000 burst=100 cost=bytes per=tenant where opcode = "write"
     """
   rows = """
-    time_ns,opcode,bytes,tenant
+    {trace_header}
     0,write,101,big
     0,write,500,b
     900,write,100,a
@@ -746,7 +749,7 @@ test "--top changes only the table" with scenarios {
     writes rate=1000 burst=1 per=tenant where opcode = "write"
     """
   rows = """
-    time_ns,opcode,bytes,tenant
+    {trace_header}
     0,write,1,db
     0,write,1,db
     10,write,1,web
@@ -822,7 +825,7 @@ test "with --tick, only a submission that has to wait leaves on a tick" with sce
     writes rate=1000 burst=1 where opcode = "write"
     """
   rows = """
-    time_ns,opcode,bytes,tenant
+    {trace_header}
     500,write,4096,db
     500,write,4096,db
     9000001,write,4096,db
@@ -855,7 +858,7 @@ test "every class has the same ticks, and tokens that are there on one are taken
     reads rate=1000 burst=1 where opcode = "read"
     """
   rows = """
-    time_ns,opcode,bytes,tenant
+    {trace_header}
     0,write,4096,db
     0,write,4096,db
     1,read,4096,web
@@ -893,7 +896,7 @@ test "--tick doesn't change what's refused, unmetered or never matched" with sce
     backups rate=1 burst=1 where opcode = "write" and tenant = "db"
     """
   rows = """
-    time_ns,opcode,bytes,tenant
+    {trace_header}
     7300000,write,4096,db
     7400000,write,8192,db
     7500000,flush,0,db
@@ -930,7 +933,7 @@ test "classes are ranked and folded by their waits for the tick" with scenarios 
     writes rate=1000 burst=1 per=tenant where opcode = "write"
     """
   rows = """
-    time_ns,opcode,bytes,tenant
+    {trace_header}
     100,write,4096,log
     2900000,write,4096,web
     2900000,write,4096,web
@@ -971,7 +974,7 @@ test "a tick after 2^63 - 1 ns is a mistake on its submission's line" with scena
   late = "this submission would be admitted after 2^63 - 1 ns"
   with_tool(() => {
     write_file("rules", `writes rate=1000 burst=1 where opcode = "write"`)
-    rows = "time_ns,opcode,bytes,tenant\n" + "9223372036000000001,write,4096,db\n".repeat(2)
+    rows = "{trace_header}\n" + "9223372036000000001,write,4096,db\n".repeat(2)
     expect run_command("rules -", input: rows).exit_code == 0
     expect run_command("--tick 1000000000 rules -", input: rows)
       == refusal(1, "line 3 of the trace: {late}")
