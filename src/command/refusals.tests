@@ -151,14 +151,11 @@ test "a text can't be just a space, though a comment may have an empty one" with
   rules = """
     # was: tenant = ""
     blank rate=1 burst=1 where tenant = " "
-    quoted rate=1 burst=1 where tenant = "say \\"hi\\""
     """
-  rows = "{trace_header}\n" + `0,read,512,"say ""hi"""` + "\n7,read,512,\n"
   message = "no cell begins or ends with a space. Take it out of the text"
   with_tool(() => {
     write_file("rules", rules)
-    expect run_command("--summary rules -", input: rows)
-      == refusal(1, "line 2 of the rules: {message}")
+    expect run_command("--summary rules trace") == refusal(1, "line 2 of the rules: {message}")
   })
 }
 
