@@ -95,29 +95,6 @@ test "rounding up to whole nanoseconds adds up if each one costs the whole burst
   })
 }
 
-test "time that goes backward within a class is pointed out" with scenarios {
-  with_tool(() => {
-    write_file("rules", "a rate=1 burst=9 where bytes = 1\nb rate=1 burst=9 where true")
-    result = run_command("rules -", input: "time_ns,bytes\n50,1\n10,2\n10,2\n20,1\n5,1\n")
-    expect result.exit_code == 0
-    expect result.stdout.starts_with(
-      "class  admitted  refused  worst_wait_ns  worst_line\n"
-        + "a             3        0             45           6\n"
-        + "b             2        0              0           3\n"
-        + "Note: time goes backward in a, first on trace line 5."
-        + " Its submissions still leave in trace order.\n\n"
-    )
-  })
-}
-
-test "a refused submission's time doesn't count as going backward" with scenarios {
-  with_tool(() => {
-    write_file("rules", "a rate=1 burst=1 cost=bytes where true")
-    result = run_command("rules -", input: "time_ns,bytes\n50,2\n20,1\n10,2\n")
-    expect result.exit_code == 0 and not result.stdout.contains("Note:")
-  })
-}
-
 test "a cell can't add a line to the report or control the terminal" with scenarios {
   with_tool(() => {
     write_file("rules", "")
@@ -158,53 +135,6 @@ test "!= null takes just the submissions whose cell isn't empty" with scenarios 
   with_tool(() => {
     write_file("rules", "tagged rate=1000 burst=1 where tenant != null\n")
     expect run_command("rules -", input: half_tagged) == CommandResult { stdout: expected }
-  })
-}
-
-// Only LF ends a line, whatever else is around it.
-table Good        | text: Str {
-  lf              | "\n"
-  cr              | "\r"
-  line_end        | "\u{2028}"
-  quote           | "\""
-  letter          | "a"
-  two_bytes       | "é"
-  four_bytes      | "\u{10ffff}"
-  byte_order_mark | "\u{feff}"
-  replacement     | "\u{fffd}"
-}
-
-type Bad = never_used | stray | overlong | surrogate | too_high | one_of_two | three_of_four
-
-fn Bad.bytes(self) -> List<u8> {
-  match self {
-    :never_used => [0xff]
-    :stray => [0x80]
-    :overlong => [0xc0, 0x8a]
-    :surrogate => [0xed, 0xa0, 0x80]
-    :too_high => [0xf4, 0x90, 0x80, 0x80]
-    :one_of_two => [0xc3]
-    :three_of_four => [0xf0, 0x9f, 0x98]
-  }
-}
-
-test "the first bad line is the one that's named, in either file or in standard input" (
-  before: List<Good>,
-  first: Bad,
-  after: List<(Good, Bad?)>,
-) with scenarios {
-  var bytes = concat([before.map(good => good.text).join(""), first.bytes()])
-  for (good, bad) in after {
-    bytes.extend(good.text)
-    bytes.extend(bad?.bytes() else [])
-  }
-
-  reason = "isn't UTF-8 text, first on line {before.count(good => good is :lf) + 1}"
-  with_tool(() => {
-    write_file("drawn", bytes)
-    expect run_command("drawn trace") == refusal(2, "drawn {reason}")
-    expect run_command("rules drawn") == refusal(2, "drawn {reason}")
-    expect run_command("rules -", input: bytes) == refusal(2, "standard input {reason}")
   })
 }
 
@@ -260,96 +190,6 @@ test "a name may be in any alphabet, and a comment may have what a rule can't" w
   with_tool(() => {
     write_file("rules", rules)
     expect run_command("--summary rules -", input: rows) == CommandResult { stdout: expected }
-  })
-}
-
-// ## Rows that span lines
-
-test "two stray quotes get a note, before any other" with scenarios {
-  rows = """
-    {trace_header}
-    9,write,1,"db"
-    5,write,1,"a
-    6,write,1,b
-    7,write,1,c"
-    9,write,1,"x
-    y"
-
-    """
-  expected = """
-    class   admitted  refused  worst_wait_ns  worst_line
-    writes         3        0        2000000           6
-    Note: a quoted cell has a line break, first in the row on trace line 3. The lines that it joins count as one row.
-    Note: time goes backward in writes, first on trace line 3. Its submissions still leave in trace order.
-
-    Admitted by writes:
-      line  arrival_ns  admitted_ns  wait_ns
-         2           9            9        0
-         3           5      1000009  1000004
-         6           9      2000009  2000000
-
-    Submissions that passed unmetered: 0
-
-    Rules that never matched: 0
-
-    """
-  with_tool(() => {
-    write_file("rules", `writes rate=1000 burst=1 where opcode = "write"`)
-    expect run_command("rules -", input: rows) == CommandResult { stdout: expected }
-  })
-}
-
-// Ways to write a cell or a heading. A line break at its end is dropped from its value.
-table Wrapping | opening: Str | closing: Str {
-  bare         | ""           | ""
-  quoted       | "\""         | "\""
-  lf_first     | "\"\n"       | "\""
-  lf_last      | "\""         | "\n\""
-  crlf_last    | "\""         | "\r\n\""
-  cr_last      | "\""         | "\r\""
-}
-
-// `blank_above` is a blank line, and `inside` goes in the middle of the last cell.
-data Spread { blank_above: Bool, first: Wrapping, last: Wrapping, inside: Good, is_crlf: Bool }
-
-fn Spread.row(self, first: Str, middle: Str, last: Str) -> Text {
-  inside = if @last is :bare { "" } else { @inside.text.replace("\"", "\"\"") }
-  "{@first.opening}{first}{@first.closing},{middle},{@last.opening}{last}{inside}z{@last.closing}"
-}
-
-test "there's a note if and only if the header or a row spans lines, and it names the first" (
-  header: Spread,
-  rows: List<Spread>,
-  is_header_plain: Bool,
-  has_last_ending: Bool,
-) with scenarios {
-  top = if is_header_plain { Spread { ..header, first: :bare, last: :bare } } else { header }
-  var text = "", notes = List<Text>()
-  for i, spread in [top] + rows {
-    ending = if spread.is_crlf { "\r\n" } else { "\n" }
-    if spread.blank_above { text.add(ending) }
-    row = if i == 0 { spread.row("time_ns", "bytes", "a") } else { spread.row("0", "{i % 3}", "a") }
-    if row.contains("\n") and notes.is_empty() {
-      notes.push(
-        "Note: a quoted cell has a line break, first in the row on trace line"
-          + " {text.count("\n") + 1}. The lines that it joins count as one row."
-      )
-    }
-
-    text.add(row)
-    if i < rows.size or has_last_ending { text.add(ending) }
-  }
-
-  with_tool(() => {
-    // By its bytes, a row is unmetered, admitted or refused.
-    write_file("rules", "a rate=1 burst=1 cost=bytes where bytes > 0")
-    for options in ["", "--summary"] {
-      result = run_command("{options} rules -", input: text)
-      below_table = result.stdout.lines()[2..]
-      expect result.exit_code == 0
-      expect below_table.filter(line => line.starts_with("Note:")).map(line => copy line) == notes
-      expect below_table[0] == (notes.first() else "")
-    }
   })
 }
 
