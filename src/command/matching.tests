@@ -86,3 +86,26 @@ test "a name may be in any alphabet, and a comment may have what a rule can't" w
     expect run_command("--summary rules -", input: rows) == CommandResult { stdout: expected }
   })
 }
+
+test "lists mix with other comparisons, in files whose lines end with CR LF" with scenarios {
+  rules = `ahead rate=1000 burst=1 where opcode like "READ_%" and tenant not in ("db", "log")`
+    + "\r\nweb rate=500 burst=1 where "
+    + `tenant contains "WEB" or not (bytes in (0, 512) or bytes > 4096)`
+    + "\r\n"
+  rows = "\u{feff}{trace_header}\r\n0,readahead,512,\r\n0,ReadV,512,web\r\n0,readahead,512,db\r\n"
+    + "0,read,512,my-web\r\n0,read,4096,db\r\n0,,1,\r\n0,read,8192,\r\n"
+  expected = """
+    class  admitted  refused  worst_wait_ns  worst_line
+    ahead         2        0        1000000           3
+    web           3        0        4000000           7
+
+    Submissions that passed unmetered: 2
+
+    Rules that never matched: 0
+
+    """
+  with_tool(() => {
+    write_file("rules", rules)
+    expect run_command("-s rules -", input: rows) == CommandResult { stdout: expected }
+  })
+}

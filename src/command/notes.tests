@@ -36,6 +36,25 @@ test "two stray quotes get a note, before any other" with scenarios {
   })
 }
 
+test "a header that spans lines gets the note, even with no rows below it" with scenarios {
+  rows = "\ntime_ns,bytes,\"ten\nant\"\n"
+  expected = """
+    class  admitted  refused  worst_wait_ns  worst_line
+    all           0        0              -           -
+    Note: a quoted cell has a line break, first in the row on trace line 2. The lines that it joins count as one row.
+
+    Submissions that passed unmetered: 0
+
+    Rules that never matched: 1
+      all (rules line 1): no submission passes its filter
+
+    """
+  with_tool(() => {
+    write_file("rules", "all rate=1 burst=1 per=bytes where true\n")
+    expect run_command("rules -", input: rows) == CommandResult { stdout: expected }
+  })
+}
+
 test "time that goes backward within a class is pointed out" with scenarios {
   with_tool(() => {
     write_file("rules", "a rate=1 burst=9 where bytes = 1\nb rate=1 burst=9 where true")

@@ -1,6 +1,6 @@
 // The parts of the report, and how it shows text that came from the trace.
 import server/scenarios { CommandResult, run_command, write_file }
-import ../main { with_tool }
+import ../main { trace_header, with_tool }
 
 // ## The parts of the report
 
@@ -86,5 +86,78 @@ test "an invisible mark in a class's name shows in the table, as it does in the 
     printed = run_command("rules -", input: rows).stdout.lines()
     expect printed.has("Admitted by {name}:")
     expect printed[3].starts_with("  {name}  ")
+  })
+}
+
+test "a class's name and the unmetered list write a cell alike, unless it's empty" with scenarios {
+  rows = "time_ns,opcode,bytes,cpu=id:int,path\n"
+    + `0,write,512,07,"C:\""a"""`
+    + "\n0,write,512,,\n"
+    + `1,read,512,07,"C:\""a"""`
+    + "\n2,read,512,,\n"
+  expected = """
+    class                             admitted  refused  worst_wait_ns  worst_line
+    w                                        2        0              0           2
+      w[`cpu=id`=7 path="C:\\\\\\"a\\""]         1        0              0           2
+      w[`cpu=id`=null path=null]             1        0              0           3
+
+    Admitted by w[`cpu=id`=7 path="C:\\\\\\"a\\""]:
+      line  arrival_ns  admitted_ns  wait_ns
+         2           0            0        0
+
+    Admitted by w[`cpu=id`=null path=null]:
+      line  arrival_ns  admitted_ns  wait_ns
+         3           0            0        0
+
+    Submissions that passed unmetered: 2
+      line 4, at 1 ns: opcode="read" bytes=512 `cpu=id`=7 path="C:\\\\\\"a\\""
+      line 5, at 2 ns: opcode="read" bytes=512
+
+    Rules that never matched: 0
+
+    """
+  with_tool(() => {
+    write_file("rules", `w rate=1000 burst=1 per=cpu=id,path where opcode = "write"`)
+    expect run_command("rules -", input: rows) == CommandResult { stdout: expected }
+  })
+}
+
+test "a control character is replaced in every part of the report" with scenarios {
+  rules = """
+    w rate=1000 burst=10 cost=bytes per=tenant where opcode = "write"
+    late rate=1 burst=1 where bytes = 11
+    """
+  rows = """
+    {trace_header}
+    9,write,10,d\u{1b}b
+    5,write,1,d\u{1b}b
+    9,write,11,d\u{1b}b
+    9,read,1,d\u{1b}b
+    """
+  expected = """
+    class              admitted  refused  worst_wait_ns  worst_line
+    w                         2        1        1000004           3
+      w[tenant="d\u{fffd}b"]         2        1        1000004           3
+    late                      0        0              -           -
+    Note: time goes backward in w[tenant="d\u{fffd}b"], first on trace line 3. Its submissions still leave in trace order.
+
+    Admitted by w[tenant="d\u{fffd}b"]:
+      line  arrival_ns  admitted_ns  wait_ns
+         2           9            9        0
+         3           5      1000009  1000004
+
+    Refused by w[tenant="d\u{fffd}b"], as larger than its burst of 10:
+      line 4, at 9 ns: bytes=11
+
+    Submissions that passed unmetered: 1
+      line 5, at 9 ns: opcode="read" bytes=1 tenant="d\u{fffd}b"
+
+    Rules that never matched: 1
+      late (rules line 2): shadowed, as when w[tenant="d\u{fffd}b"] took trace line 4
+
+    """
+  with_tool(() => {
+    write_file("rules", rules)
+    expect run_command("rules -", input: rows) == CommandResult { stdout: expected }
   })
 }

@@ -159,6 +159,24 @@ test "a text can't be just a space, though a comment may have an empty one" with
   })
 }
 
+test "a comparison's wrong kind is reported first, then an empty text, and then a padded one"
+    with scenarios {
+  (filter, message) = each(
+    (`tenant in (" a", "", 7)`, "can't compare the text column tenant with a number"),
+    (`tenant in (" a", "")`, "no cell is an empty text. Match an empty cell with = null"),
+
+    // The comparison on the left comes first, whatever its mistake is.
+    (
+      `tenant = "a " and bytes = ""`,
+      "no cell begins or ends with a space. Take it out of the text",
+    ),
+  )
+  with_tool(() => {
+    write_file("rules", "a rate=1 burst=1 where {filter}\n")
+    expect run_command("rules -", input: two_writes) == refusal(1, "line 1 of the rules: {message}")
+  })
+}
+
 test "a message about a filter writes the column with no name as two backticks" with scenarios {
   with_tool(() => {
     write_file("rules", "w rate=1 burst=1 where `` = 3\n")
@@ -175,6 +193,14 @@ test "a message about a column with no name says so" with scenarios {
     expect run_command("rules -", input: "time_ns,opcode,bytes,,\n0,write,4096,,\n")
       == refusal(1, "line 1 of the trace: two columns have no name")
     expect run_command("rules -", input: "time_ns,opcode,bytes,\n0,write,4096,\n").exit_code == 0
+  })
+}
+
+test "a repeated heading is reported before two columns with no name" with scenarios {
+  with_tool(() => {
+    write_file("rules", "all rate=1 burst=1 where true\n")
+    expect run_command("rules -", input: "time_ns,bytes,cpu,cpu,,\n0,1,a,b,,\n")
+      == refusal(1, "line 1 of the trace: two columns have the same name")
   })
 }
 
