@@ -39,6 +39,26 @@ test "a bad header is refused" {
   expect mistake("\u{feff}\ntime_ns, bytes, , \n") == "2: two columns have no name"
 }
 
+test "a heading that's written twice is reported before two that only come to the same name" {
+  expect mistake("time_ns,bytes,,,cpu,cpu\n") == "1: two columns have the same name"
+  expect mistake("time_ns,bytes,cpu,cpu:int, , \n") == "1: two columns have no name"
+
+  // Empty headings don't count as written, so here the first clash is the one that's reported.
+  expect mistake("time_ns,bytes,cpu,cpu:int,,\n") == "1: two columns are called cpu"
+  expect mistake("time_ns,bytes,,,cpu,cpu:int\n") == "1: two columns have no name"
+}
+
+test "a trace with no header is refused on line 1, and one that isn't CSV before any clash" {
+  expect mistake("\n\n") == "1: the header has no time_ns column"
+  expect mistake("cpu,cpu,\"x") == "1: a quote isn't closed"
+}
+
+test "a row has a cell for each column, and what's in an extra one isn't read" {
+  row = each("1", "1,2,3", "1,2,", "1,2,a\"b", "1,2,\"a", "\"\n1\"", "\"\n1\",2,3")
+  expect mistake("time_ns,bytes\n{row}")
+    == "2: a row has a different number of cells than the header"
+}
+
 test "a bad row is refused, with its line" {
   header = "time_ns,bytes\n0,0\n"
   expect mistake(header + "1.5,0") == `3: time_ns must be a 64-bit whole number, not "1.5"`
