@@ -162,48 +162,59 @@ pub fn Trace.open(text: Str) -> Trace {
       == (result.first_joined is not none or any row in rows_of(text) { is_joined(row) })
   }
 
-  reader = csv.named_reader(text, ',') catch e {
-    // The library takes a heading such as " " or ":int" for a name.
-    if e.kind is :duplicate_column and not repeats_a_name(text) {
-      fail duplicate_column("", e.line)
+  // `csv.named_reader` would refuse a repeated heading without saying whether it has a name.
+  var reader = csv.reader(text, ',')
+  _ = reader.next() catch e { fail bad_csv(e.kind, e.line) }
+  columns = parse_header(reader.row, reader.line)
+  reader.max_cells = columns.size
+  first_joined = if spans_lines(reader.row) { some(reader.line) } else { none }
+  Trace { reader, columns, first_joined }
+}
+
+fn parse_header(headings: [Text], line: Size) -> Columns {
+  var columns = Columns()
+  for heading in headings {
+    (name, kind) = parse_heading(heading)
+    if columns.has(name) {
+      fail BadLine { line, message: clash_message(headings, name) }
     }
 
-    fail bad_csv(e)
-  }
-
-  proof csv.table_splits_at_first_record(reader.names, csv.without_bom(text, true), ',')
-  var columns = Columns()
-  for heading in reader.names {
-    (name, kind) = parse_heading(heading.trim())
-    if columns.has(name) { fail duplicate_column(name, reader.line) }
     columns[name] = kind
   }
 
   for name in [time_column, bytes_column] {
     if not columns.has(name) {
-      fail BadLine { line: reader.line, message: "the header has no {name} column" }
+      fail BadLine { line, message: "the header has no {name} column" }
     }
   }
 
-  first_joined = if spans_lines(reader.names) { some(reader.line) } else { none }
-  Trace { reader, columns, first_joined }
+  columns
 }
 
-// Pass the cells before they're trimmed, since that drops a line break at either end.
-fn spans_lines(cells: [Text]) -> Bool { cells.any(cell => cell.has('\n')) }
-
-fn parse_heading(heading: Str) -> (Str, Kind) {
+fn parse_heading(untrimmed: Str) -> (Str, Kind) {
+  heading = untrimmed.trim()
   if heading.strip_suffix(number_suffix) is some(name) { return (name, :number) }
   (heading, if number_columns.has(heading) { :number } else { :text })
 }
 
-// Whether the trace's header has the same heading twice, leaving out those with no name.
-fn repeats_a_name(text: Str) -> Bool {
-  var reader = csv.reader(text, ',')
-  _ = reader.next() catch e { fail bad_csv(e) }
-  named = reader.row.filter(heading => not parse_heading(heading.trim()).0.is_empty())
-  Set.of(named).size < named.size
+// `first_clash` is the first name that two of the headings come to. A heading that's written twice,
+// letter for letter, is reported ahead of that.
+fn clash_message(headings: [Text], first_clash: Str) -> Text {
+  var seen = Set<Text>(), is_unnamed = first_clash.is_empty()
+  for heading in headings {
+    if seen.has(heading) and not heading.is_empty() {
+      if not parse_heading(heading).0.is_empty() { return "two columns have the same name" }
+      is_unnamed = true
+    }
+
+    seen.add(heading)
+  }
+
+  if is_unnamed { "two columns have no name" } else { "two columns are called {first_clash}" }
 }
+
+// Pass the cells before they're trimmed, since that drops a line break at either end.
+fn spans_lines(cells: [Text]) -> Bool { cells.any(cell => cell.has('\n')) }
 
 // Returns none at the end of the trace.
 pub fn Trace.next(edit self) -> Submission? {
@@ -224,10 +235,11 @@ pub fn Trace.next(edit self) -> Submission? {
       }
   }
 
-  has_row = @reader.next() catch e { fail bad_csv(e) }
+  has_row = @reader.next() catch e { fail bad_csv(e.kind, e.line) }
   if not has_row { return none }
 
   line = @reader.line
+  if @reader.row.size < @columns.size { fail bad_csv(:wrong_cell_count, line) }
   if @first_joined is none and spans_lines(@reader.row) { @first_joined = line }
 
   var fields = filters.Record(), position = 0
@@ -264,16 +276,13 @@ fn required_amount(fields: filters.Record, name: Str, line: Size) -> Int {
   fail BadLine { line, message: "{name} can't be empty or negative" }
 }
 
-fn duplicate_column(name: Str, line: Size) -> BadLine {
-  clash = if name.is_empty() { "have no name" } else { "are called {name}" }
-  BadLine { line, message: "two columns {clash}" }
-}
-
 fn bad_number(name: Str, cell: Str, line: Size) -> BadLine {
   column = if name.is_empty() { "the column with no name" } else { name }
   BadLine { line, message: "{column} must be a 64-bit whole number, not \"{cell}\"" }
 }
 
-fn bad_csv(error: csv.ParseError) -> BadLine {
-  BadLine { line: error.line, message: "{error.kind.message()}" }
+// The only limit on a row's cells is the number of columns, so too many is just the wrong number.
+fn bad_csv(kind: csv.ErrorKind, line: Size) -> BadLine {
+  reported: csv.ErrorKind = if kind is :too_many_cells { :wrong_cell_count } else { kind }
+  BadLine { line, message: "{reported.message()}" }
 }
