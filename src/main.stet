@@ -10,7 +10,7 @@ import ./input { BadLine }
 import ./replay { Replay }
 import ./report
 import ./rules
-import ./submissions { Trace, has_joined_lines, rows_of }
+import ./submissions { Trace, any_row_spans_lines, rows_of }
 
 // Replays a trace of I/O submissions against class rules, and reports how long each one waits.
 data Options {
@@ -46,7 +46,7 @@ fn replay_texts(rules_text: Str, trace_text: Str, tick: Positive) -> Replay {
 
   // It knows of a row that spans lines if and only if the header or a row does.
   claim if succeeds {
-    (result.first_joined is not none) == has_joined_lines(trace_text)
+    (result.first_spanning_row is not none) == any_row_spans_lines(trace_text)
   }
 
   // A `per=` with a column that the trace lacks never gets as far as a report.

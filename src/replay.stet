@@ -7,7 +7,7 @@ import ./classify { first_match, is_first_match, is_match, passes, rule_of }
 import ./input { BadLine }
 import ./meter { Charge, Meter }
 import ./rules { Rule }
-import ./submissions { Cell, Columns, Submission, Trace, is_joined }
+import ./submissions { Cell, Columns, Submission, Trace, spans_lines }
 
 // A submission that matched no rule. Its fields are kept as text, which takes far less memory.
 pub data Unmetered { line: Size, arrival: Nanoseconds, description: Text }
@@ -20,14 +20,14 @@ pub data Shadow { line: Size, taken_by: Size, key: Key }
 pub data Unmatched { position: Size, shadow: Shadow? }
 
 // A rule's classes are at its own position, which is also its key in `shadows`. That has the first
-// submission that a rule lost to an earlier one before it had any of its own. `first_joined` is the
-// line on which the trace's first row that spans lines begins.
+// submission that a rule lost to an earlier one before it had any of its own. `first_spanning_row`
+// is the line on which the trace's first row that spans lines begins.
 pub type Replay {
   pub readonly rules: List<Rule>,
   pub readonly tick: Positive,
   pub readonly classes: List<Classes>,
   pub readonly unmetered: List<Unmetered> = [],
-  pub readonly first_joined: Size? = none,
+  pub readonly first_spanning_row: Size? = none,
   shadows: Map<Size, Shadow> = Map(),
   pub readonly submitted: ProofOnly<List<Submission>> = proof_only([]),
 }
@@ -158,8 +158,8 @@ pub fn run(take rules: List<Rule>, tick: Positive, edit recorded: Trace) -> Repl
   claim if succeeds { result.is_replay_of(old rules, old recorded.columns, rows) }
   claim if succeeds { result.tick == tick }
   claim if succeeds {
-    (result.first_joined is not none)
-      == (old recorded.first_joined is not none or any row in rows { is_joined(row) })
+    (result.first_spanning_row is not none)
+      == (old recorded.first_spanning_row is not none or any row in rows { spans_lines(row) })
   }
 
   // It only fails for a mistake in a row, or because the clock would run out.
@@ -175,7 +175,7 @@ pub fn run(take rules: List<Rule>, tick: Positive, edit recorded: Trace) -> Repl
     replay.submit(submission)
   }
 
-  replay.first_joined = recorded.first_joined
+  replay.first_spanning_row = recorded.first_spanning_row
   replay
 }
 

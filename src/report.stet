@@ -17,7 +17,7 @@ pub type Detail = summary | full
 pub fn write<E>(replay: Replay, detail: Detail, top: Positive?, print: fn(Str) fails E) {
   ranks = replay.classes.map(classes => totals.rank(classes))
   for line in class_table(replay, ranks, top).lines() { print(line) }
-  if replay.first_joined is some(line) {
+  if replay.first_spanning_row is some(line) {
     print(
       "Note: a quoted cell has a line break, first in the row on trace line {line}."
         + " The lines that it joins count as one row."

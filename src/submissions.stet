@@ -107,12 +107,12 @@ fn quoted(text: Str, mark: Char) -> Text {
   written
 }
 
-// `first_joined` is the line on which the first row that spans lines begins, of those that have
-// been read. The header counts as a row.
+// `first_spanning_row` is the line on which the first row that spans lines begins, of those that
+// have been read. The header counts as a row.
 pub type Trace {
   reader: csv.Reader,
   pub readonly columns: Columns,
-  pub readonly first_joined: Size?,
+  pub readonly first_spanning_row: Size?,
 }
   claim @reader.separator_byte() == ',' and not @reader.is_exact()
 
@@ -122,12 +122,13 @@ pub spec fn rows_of(text: [u8]) -> [List<List<u8>>] {
   table[min(1, table.size)..]
 }
 
-// Whether a cell has an LF, in a trace's header or in any of its rows.
-pub spec fn has_joined_lines(text: [u8]) -> Bool {
-  any row in csv.table_of(csv.without_bom(text, true), ',') { is_joined(row) }
+// The header counts as a row here too.
+pub spec fn any_row_spans_lines(text: [u8]) -> Bool {
+  any row in csv.table_of(csv.without_bom(text, true), ',') { spans_lines(row) }
 }
 
-pub spec fn is_joined(row: [List<u8>]) -> Bool {
+// A row spans lines if one of its cells has an LF.
+pub spec fn spans_lines(row: [List<u8>]) -> Bool {
   any cell in row { cell.has('\n') }
 }
 
@@ -158,8 +159,8 @@ spec fn is_cell(value: filters.Value, kind: Kind, cell: [u8]) -> Bool {
 pub fn Trace.open(text: Str) -> Trace {
   claim if succeeds { result.rows_left() == rows_of(text) }
   claim if succeeds {
-    has_joined_lines(text)
-      == (result.first_joined is not none or any row in rows_of(text) { is_joined(row) })
+    any_row_spans_lines(text)
+      == (result.first_spanning_row is not none or any row in rows_of(text) { spans_lines(row) })
   }
 
   // `csv.named_reader` would refuse a repeated heading without saying whether it has a name.
@@ -167,8 +168,8 @@ pub fn Trace.open(text: Str) -> Trace {
   _ = reader.next() catch e { fail bad_csv(e.kind, e.line) }
   columns = parse_header(reader.row, reader.line)
   reader.max_cells = columns.size
-  first_joined = if spans_lines(reader.row) { some(reader.line) } else { none }
-  Trace { reader, columns, first_joined }
+  first_spanning_row = if cells_span_lines(reader.row) { some(reader.line) } else { none }
+  Trace { reader, columns, first_spanning_row }
 }
 
 fn parse_header(headings: [Text], line: Size) -> Columns {
@@ -214,7 +215,7 @@ fn clash_message(headings: [Text], first_clash: Str) -> Text {
 }
 
 // Pass the cells before they're trimmed, since that drops a line break at either end.
-fn spans_lines(cells: [Text]) -> Bool { cells.any(cell => cell.has('\n')) }
+fn cells_span_lines(cells: [Text]) -> Bool { cells.any(cell => cell.has('\n')) }
 
 // Returns none at the end of the trace.
 pub fn Trace.next(edit self) -> Submission? {
@@ -227,11 +228,11 @@ pub fn Trace.next(edit self) -> Submission? {
   }
 
   claim if succeeds {
-    @first_joined
-      == if result is some(submission) and is_joined((old self).rows_left()[0]) {
-        some(old @first_joined else submission.line)
+    @first_spanning_row
+      == if result is some(submission) and spans_lines((old self).rows_left()[0]) {
+        some(old @first_spanning_row else submission.line)
       } else {
-        old @first_joined
+        old @first_spanning_row
       }
   }
 
@@ -240,7 +241,7 @@ pub fn Trace.next(edit self) -> Submission? {
 
   line = @reader.line
   if @reader.row.size < @columns.size { fail bad_csv(:wrong_cell_count, line) }
-  if @first_joined is none and spans_lines(@reader.row) { @first_joined = line }
+  if @first_spanning_row is none and cells_span_lines(@reader.row) { @first_spanning_row = line }
 
   var fields = filters.Record(), position = 0
   fields.reserve(@columns.size)
