@@ -4,6 +4,7 @@ part proofs/replay
 import ./bucket { Nanoseconds, Positive, Tokens }
 import ./classes { Classes, Key, KeyedCharge, charges_with, is_offered_to }
 import ./classify { first_match, is_first_match, is_match, passes, rule_of }
+import ./fields { describe }
 import ./input { BadLine }
 import ./meter { Charge, Meter }
 import ./rules { Rule }
@@ -227,7 +228,7 @@ fn Replay.submit(edit self, submission: Submission) {
   line = submission.line
   arrival = submission.arrival
   position = first_match(@rules, submission) else {
-    @unmetered.push(Unmetered { line, arrival, description: submission.describe() })
+    @unmetered.push(Unmetered { line, arrival, description: describe(submission) })
     @submitted = proof_only(@submitted + [submission])
     return
   }

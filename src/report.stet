@@ -3,10 +3,10 @@ import printf
 import unicode
 import ./bucket { Positive }
 import ./classes { Key }
+import ./fields { describe_cells }
 import ./meter { Admission, Meter }
 import ./replay { Replay, Unmatched }
 import ./rules { Rule }
-import ./submissions { describe_cells }
 import ./totals { Ranked, Totals }
 
 // A summary leaves out the lines about single submissions.

@@ -4,7 +4,7 @@ import filters
 import ./bucket { Nanoseconds, Tokens }
 import ./input { BadLine }
 
-const time_column = "time_ns"
+pub const time_column = "time_ns"
 const bytes_column = "bytes"
 const number_columns: List<Text> = [time_column, bytes_column, "priority"]
 
@@ -19,19 +19,25 @@ pub type Columns = Map<Text, Kind>
 // `fields` has a value for every column, including the time and the bytes.
 pub data Submission { line: Size, arrival: Nanoseconds, bytes: Tokens, fields: filters.Record }
 
-// A field's value, in a form that can be a Map's key.
+// A field's value. Only the filter library wants a `filters.Value`, which can't be a Map's key, and
+// has cases that no cell is.
 pub type Cell = empty | number(Int) | text(Text)
+
+// The value must be one of a submission's fields.
+pub fn Cell.of(value: filters.Value) -> Cell {
+  match value {
+    :int(number) => :number(number)
+    :text(text) => :text(text)
+    :null => :empty
+    else => panic("a cell is a number, a text or empty")
+  }
+}
 
 // The submission's cell in each of these columns, which its trace must have.
 pub fn Submission.cells(self, names: [Text]) -> List<Cell> {
   claim result == @cells_in(names)
 
-  names.map(name => match @fields.get(name) {
-    some(:int(number)) => Cell.number(number)
-    some(:text(text)) => Cell.text(text)
-    some(:null) => Cell.empty
-    else => panic("the column was checked, and a cell is a number, a text or empty")
-  })
+  names.map(name => Cell.of(@fields.get(name) else panic("the column was checked")))
 }
 
 pub spec fn Submission.cells_in(self, names: [Text]) -> [Cell] {
@@ -56,55 +62,6 @@ pub proof fn cells_tell_rows_apart(
 
   claim (a.cells_in(names) == b.cells_in(names))
     == every name in names { a.fields.get(name) == b.fields.get(name) }
-}
-
-// Returns the cells with their columns' names, as in `tenant="db" priority=null`.
-pub fn describe_cells(names: [Text], cells: [Cell]) -> Text {
-  var parts = List<Text>()
-  for i, name in names {
-    parts.push(match cells[i] {
-      :number(number) => "{label(name)}={number}"
-      :text(text) => "{label(name)}={quoted(text, '"')}"
-      :empty => "{label(name)}=null"
-    })
-  }
-
-  parts.join(" ")
-}
-
-// Returns the fields other than the time, as in `opcode="read" bytes=512`, without the empty ones.
-pub fn Submission.describe(self) -> Text {
-  var parts = List<Text>()
-  for name, value in @fields {
-    if name == time_column { continue }
-    match value {
-      :int(number) => parts.push("{label(name)}={number}")
-      :text(text) => parts.push("{label(name)}={quoted(text, '"')}")
-      :null => {}
-      else => panic("a cell is a number, a text or empty")
-    }
-  }
-
-  parts.join(" ")
-}
-
-// A name that has one of these goes in backticks, or it could pass for more than one field.
-const punctuation = ascii_set(" =\"`")
-
-fn label(name: Str) -> Text {
-  if name.find_in(punctuation) is none { name } else { quoted(name, '`') }
-}
-
-// Writes a text or a name as a filter does, with a backslash before each `mark` and backslash.
-fn quoted(text: Str, mark: Char) -> Text {
-  var written = "{mark}"
-  for char in text.chars {
-    if char == mark or char == '\\' { written.push('\\') }
-    written.push_char(char)
-  }
-
-  written.push_char(mark)
-  written
 }
 
 // `first_spanning_row` is the line on which the first row that spans lines begins, of those that
