@@ -5,12 +5,12 @@ import cli
 import io
 import system
 import ./bucket { Positive }
-import ./classify
 import ./input { BadLine }
 import ./replay { Replay }
 import ./report
 import ./rules
 import ./submissions { Trace, any_row_spans_lines, rows_of }
+import ./validate
 
 // Replays a trace of I/O submissions against class rules, and reports how long each one waits.
 data Options {
@@ -61,20 +61,20 @@ fn replay_texts(rules_text: Str, trace_text: Str, tick: Positive) -> Replay {
 
   // A filter with an empty text in it never gets as far as a report.
   claim if succeeds {
-    every rule in result.rules { not classify.has_empty_text(rule.matcher.filter) }
+    every rule in result.rules { not validate.has_empty_text(rule.matcher.filter) }
   }
 
   // Nor does one that tests for equality with a text that begins or ends with a space or a tab.
   claim if succeeds {
-    every rule in result.rules { not classify.equates_padded_text(rule.matcher.filter) }
+    every rule in result.rules { not validate.equates_padded_text(rule.matcher.filter) }
   }
 
   // A replay would panic at a rule that doesn't fit the trace, so the check comes first.
-  claim before replay.run(replayed, _, _) { classify.check(replayed, _) returned _ }
+  claim before replay.run(replayed, _, _) { validate.check(replayed, _) returned _ }
 
   all = rules.parse(rules_text) catch e { fail Failure.bad_rules(e) }
   var recorded = Trace.open(trace_text) catch e { fail Failure.bad_trace(e) }
-  classify.check(all, recorded.columns) catch e { fail Failure.bad_rules(e) }
+  validate.check(all, recorded.columns) catch e { fail Failure.bad_rules(e) }
   replay.run(all, tick, edit recorded) catch e { fail Failure.bad_trace(e) }
 }
 

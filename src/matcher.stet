@@ -79,7 +79,7 @@ fn plan_for(filter: Filter) -> Plan {
     :one_of(:field(name), items) => :listed(name.text, Members.of(items))
 
     // As in `"a" in ("a", "b")`, whose answer is the same for every row. If it has no answer,
-    // `classify.check` will refuse it.
+    // `validate.check` will refuse it.
     else => :constant(filter.matches(Record()) == some(true))
   }
 }

@@ -152,7 +152,7 @@ spec fn is_in_order<T: Exact>(items: [T], key: fn(T) -> Int) -> Bool {
   every later in 0..items.size, earlier in 0..later { key(items[earlier]) <= key(items[later]) }
 }
 
-// The rules must have passed `classify.check` for this trace. A submission that has to wait leaves
+// The rules must have passed `validate.check` for this trace. A submission that has to wait leaves
 // at a multiple of `tick` nanoseconds.
 pub fn run(take rules: List<Rule>, tick: Positive, edit recorded: Trace) -> Replay {
   spec rows = (old recorded).rows_left()
