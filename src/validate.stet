@@ -66,7 +66,8 @@ pub fn check(rules: [Rule], columns: Columns) {
   }
 }
 
-// `filters.parse` limits how deep this recursion can go.
+// Checks the comparisons from left to right. Within one, a wrong column or kind is reported first,
+// then an empty text, and then a padded one. `filters.parse` limits how deep this recursion can go.
 fn check_filter(filter: Filter, columns: Columns, line: Size) {
   claim if succeeds { not has_empty_text(filter) }
   claim if succeeds { not equates_padded_text(filter) }
@@ -75,39 +76,45 @@ fn check_filter(filter: Filter, columns: Columns, line: Size) {
     :all_of(parts) | :any_of(parts) | :none_of(parts) => for part in parts {
       check_filter(part, columns, line)
     }
-    :compare(left, comparison, right) => {
-      check_comparison(left, comparison, right, columns, line)
-      check_not_empty(left, line)
-      check_not_empty(right, line)
-      if comparison is :equal {
-        check_not_padded(left, line)
-        check_not_padded(right, line)
-      }
-    }
-    :one_of(operand, values) => {
+    :compare(left, comparison, right) => check_kinds(left, comparison, right, columns, line)
+    :one_of(operand, items) => {
       _ = kind_of(operand, columns, line)
-      for value in values {
-        check_comparison(operand, :equal, :value(value), columns, line)
-      }
-
-      check_not_empty(operand, line)
-      for value in values { check_not_empty(:value(value), line) }
-      check_not_padded(operand, line)
-      for value in values { check_not_padded(:value(value), line) }
+      for item in items { check_kinds(operand, :equal, :value(item), columns, line) }
     }
-    :is_null(operand) => {
-      _ = kind_of(operand, columns, line)
-      check_not_empty(operand, line)
-      check_not_padded(operand, line)
-    }
+    :is_null(operand) => _ = kind_of(operand, columns, line)
     :exists(name, _) => fail BadLine {
       line,
       message: "{shown(name)} has no parts. Put a column's name in backticks if it has a dot",
     }
   }
+
+  if has_own_text(filter, text => text.is_empty()) {
+    fail BadLine { line, message: "no cell is an empty text. Match an empty cell with = null" }
+  }
+
+  // This is only for an equality, since `starts_with "web "` can find `web server`.
+  is_equality = filter is :compare(_, :equal, _) | :one_of(_, _) | :is_null(_)
+  if is_equality and has_own_text(filter, is_padded) {
+    fail BadLine { line, message: "no cell begins or ends with a space. Take it out of the text" }
+  }
 }
 
-fn check_comparison(
+// Whether the filter is a single comparison that has such a text, on either side.
+fn has_own_text(filter: Filter, is_wanted: fn(Str) -> Bool) -> Bool {
+  match filter {
+    :compare(:value(:text(text)), _, _) if is_wanted(text) => true
+    :compare(_, _, :value(:text(text))) if is_wanted(text) => true
+    :one_of(:value(:text(text)), _) | :is_null(:value(:text(text))) if is_wanted(text) => true
+    :one_of(_, items) => items.any(item => item is :text(text) and is_wanted(text))
+    else => false
+  }
+}
+
+const padding = ascii_set(" \t")
+
+fn is_padded(text: Str) -> Bool { text.trim_chars(padding).size < text.size }
+
+fn check_kinds(
   left: Operand,
   comparison: Comparison,
   right: Operand,
@@ -125,22 +132,6 @@ fn check_comparison(
 
   if comparison is :contains | :starts_with | :like and left_kind is :number {
     fail BadLine { line, message: "{comparison.name} needs text, not {describe(left, left_kind)}" }
-  }
-}
-
-// Of one comparison's mistakes, a wrong column or kind is reported first, and then an empty text.
-fn check_not_empty(operand: Operand, line: Size) {
-  if operand is :value(:text("")) {
-    fail BadLine { line, message: "no cell is an empty text. Match an empty cell with = null" }
-  }
-}
-
-const padding = ascii_set(" \t")
-
-// This is only for an equality, since `starts_with "web "` can find `web server`.
-fn check_not_padded(operand: Operand, line: Size) {
-  if operand is :value(:text(text)) and text.trim_chars(padding).size < text.size {
-    fail BadLine { line, message: "no cell begins or ends with a space. Take it out of the text" }
   }
 }
 
