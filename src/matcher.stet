@@ -18,13 +18,14 @@ type Plan =
 // The items of a list that a cell could be equal to.
 data Members { numbers: Set<Int>, texts: Set<Text> }
 
-// Whether a row passes the filter, going through each list item by item.
-pub spec fn is_passed(filter: Filter, fields: Record) -> Bool {
+// What it means for a row to pass a filter. This goes through each list item by item, and
+// `Matcher.passes` is proved to give the same answer.
+pub spec fn passes_by_definition(filter: Filter, fields: Record) -> Bool {
   match filter {
     _ if not has_list(filter) => filter.matches(fields) == some(true)
-    :all_of(parts) => every part in parts { is_passed(part, fields) }
-    :any_of(parts) => any part in parts { is_passed(part, fields) }
-    :none_of(parts) => not any part in parts { is_passed(part, fields) }
+    :all_of(parts) => every part in parts { passes_by_definition(part, fields) }
+    :any_of(parts) => any part in parts { passes_by_definition(part, fields) }
+    :none_of(parts) => not any part in parts { passes_by_definition(part, fields) }
     :one_of(:field(name), items) => fields.get(name.text) is some(cell) and is_listed(cell, items)
     :one_of(:value(_), _) => filter.matches(Record()) == some(true)
     else => filter.matches(fields) == some(true)
@@ -117,15 +118,15 @@ fn Members.has(self, cell: Value) -> Bool {
 }
 
 // The filter must have been checked against the row's columns.
-pub fn Matcher.matches(self, fields: Record) -> Bool {
-  claim result == is_passed(@filter, fields)
+pub fn Matcher.passes(self, fields: Record) -> Bool {
+  claim result == passes_by_definition(@filter, fields)
 
-  if @plan is some(plan) { plan.matches(fields) } else { ask_library(@filter, fields) }
+  if @plan is some(plan) { plan.passes(fields) } else { ask_library(@filter, fields) }
 }
 
-fn Plan.matches(self, fields: Record) -> Bool {
+fn Plan.passes(self, fields: Record) -> Bool {
   claim every filter: Filter {
-    if is_plan_for(self, filter) { result == is_passed(filter, fields) }
+    if is_plan_for(self, filter) { result == passes_by_definition(filter, fields) }
   }
 
   match self {
@@ -142,12 +143,12 @@ fn Plan.matches(self, fields: Record) -> Bool {
 fn any_gives(answer: Bool, plans: [Plan], fields: Record) -> Bool {
   claim every parts: List<Filter> {
     if are_plans_for(plans, parts) {
-      result == any part in parts { is_passed(part, fields) == answer }
+      result == any part in parts { passes_by_definition(part, fields) == answer }
     }
   }
 
   for plan in plans {
-    if plan.matches(fields) == answer { return true }
+    if plan.passes(fields) == answer { return true }
   }
 
   false

@@ -3,7 +3,7 @@ part proofs/replay
 
 import ./bucket { Nanoseconds, Positive, Tokens }
 import ./classes { Classes, Key, KeyedCharge, charges_with, is_offered_to }
-import ./classify { first_match, is_first_match, is_match, passes, rule_of }
+import ./classify { first_match, is_first_match, passes_by_definition, passes, rule_of }
 import ./fields { describe }
 import ./input { BadLine }
 import ./meter { Charge, Meter }
@@ -89,7 +89,8 @@ spec fn is_first_loss(
 ) -> Bool {
   opaque
   rule = rules.get(position) else return false
-  lost = submissions.first_where(each => is_match(rule, each)) else return shadow is none
+  lost =
+    submissions.first_where(each => passes_by_definition(rule, each)) else return shadow is none
   shadow is some(named)
     and named.line == lost.line
     and rule_of(rules, lost) == named.taken_by
@@ -304,7 +305,7 @@ spec fn is_noted(
   before: Shadow?,
   after: Shadow?,
 ) -> Bool {
-  if before is none and is_match(rule, lost) {
+  if before is none and passes_by_definition(rule, lost) {
     after is some(shadow)
       and shadow.line == lost.line
       and shadow.taken_by == taken_by

@@ -21,7 +21,7 @@ proof fn charges_split(rules: [Rule], rule: Int, key: Key, all: [Submission]) {
 // A submission that doesn't pass a rule's filter is no loss to it.
 proof fn losses_grow(replay: Replay, next: Submission) {
   claim every i in 0..replay.rules.size {
-    if replay.classes[i].is_unused() and not is_match(replay.rules[i], next) {
+    if replay.classes[i].is_unused() and not passes_by_definition(replay.rules[i], next) {
       is_first_loss(replay.rules, i, replay.submitted + [next], replay.shadows.get(i))
     }
   }
