@@ -3,7 +3,7 @@ part proofs/replay
 
 import ./bucket { Nanoseconds, Positive, Tokens }
 import ./classes { Classes, Key, KeyedCharge, charges_with, is_offered_to }
-import ./classify { first_match, is_first_match, passes_by_definition, passes, rule_of }
+import ./classify { first_match, is_first_match, passes, passes_by_definition, rule_of }
 import ./fields { describe }
 import ./input { BadLine }
 import ./meter { Charge, Meter }
@@ -192,6 +192,7 @@ fn Replay.new(take rules: List<Rule>, tick: Positive) -> Replay {
   Replay { rules, tick, classes }
 }
 
+// Charges the submission to a class of its first match, or else lists it as unmetered.
 fn Replay.submit(edit self, submission: Submission) {
   spec chosen = first_match(old @rules, submission)
 
@@ -224,40 +225,23 @@ fn Replay.submit(edit self, submission: Submission) {
         == (old @unmetered).map(each => each.line) + [submission.line]
   }
 
-  proof charges_grow(@rules, @submitted, submission)
-  proof losses_grow(self, submission)
   line = submission.line
   arrival = submission.arrival
-  position = first_match(@rules, submission) else {
+  if first_match(@rules, submission) is some(position) {
+    cost = cost_of(submission, @rules[position])
+    key = submission.cells(@rules[position].per)
+    @classes[position].offer(key, Charge { line, arrival, cost }) catch _ {
+      fail BadLine { line, message: "this submission would be admitted after 2^63 - 1 ns" }
+    }
+
+    note_shadows(edit @shadows, @rules, @classes, submission, position, key)
+  } else {
     @unmetered.push(Unmetered { line, arrival, description: describe(submission) })
-    @submitted = proof_only(@submitted + [submission])
-    return
   }
 
-  cost = cost_of(submission, @rules[position])
-  key = submission.cells(@rules[position].per)
-  @classes[position].offer(key, Charge { line, arrival, cost }) catch _ {
-    fail BadLine { line, message: "this submission would be admitted after 2^63 - 1 ns" }
-  }
-
-  // This step saves the prover a long search for the claim about losses.
-  prove not @classes[position].is_unused()
-  note_shadows(edit @shadows, @rules, @classes, submission, position, key)
-  proof losses_are_noted(old self, submission, position, key, @shadows)
-
-  // So do these, which take the earlier rules and the later ones in turn.
-  prove every i in 0..position {
-    if (old @classes)[i].is_unused() {
-      is_first_loss(@rules, i, @submitted + [submission], @shadows.get(i))
-    }
-  }
-
-  prove every i in position + 1..@rules.size {
-    if (old @classes)[i].is_unused() {
-      is_first_loss(@rules, i, @submitted + [submission], @shadows.get(i))
-    }
-  }
-
+  // The claims on Replay now have to cover this submission too.
+  proof charges_grow(@rules, @submitted, submission)
+  proof losses_grow(old self, submission, @classes, @shadows)
   @submitted = proof_only(@submitted + [submission])
 }
 

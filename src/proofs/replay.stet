@@ -18,30 +18,33 @@ proof fn charges_split(rules: [Rule], rule: Int, key: Key, all: [Submission]) {
   if all.size > 0 { charges_split(rules, rule, key, all[..all.size - 1]) }
 }
 
-// A submission that doesn't pass a rule's filter is no loss to it.
-proof fn losses_grow(replay: Replay, next: Submission) {
-  claim every i in 0..replay.rules.size {
-    if replay.classes[i].is_unused() and not passes_by_definition(replay.rules[i], next) {
-      is_first_loss(replay.rules, i, replay.submitted + [next], replay.shadows.get(i))
-    }
-  }
-}
-
-// One that an earlier rule takes is its first loss, unless it has had one.
-proof fn losses_are_noted(
-  replay: Replay,
+// Each rule that's still unused knows of its first loss, if the next submission was noted for the
+// rules below its own. No other rule can have lost it.
+proof fn losses_grow(
+  before: Replay,
   next: Submission,
-  taken_by: Int,
-  key: Key,
+  classes: [Classes],
   shadows: Map<Size, Shadow>,
 ) {
-  require rule_of(replay.rules, next) == taken_by and key == key_for(replay.rules, taken_by, next)
+  spec chosen = rule_of(before.rules, next)
 
-  claim every i in 0..replay.rules.size {
-    is_later = i > taken_by and replay.classes[i].is_unused()
-    if is_later
-        and is_noted(replay.rules[i], next, taken_by, key, replay.shadows.get(i), shadows.get(i)) {
-      is_first_loss(replay.rules, i, replay.submitted + [next], shadows.get(i))
+  require classes.size == before.rules.size
+  require every i in 0..classes.size {
+    if classes[i].is_unused() { before.classes[i].is_unused() and chosen != some(i) }
+  }
+
+  require every i in 0..classes.size {
+    if chosen is some(taken_by) and taken_by < i and classes[i].is_unused() {
+      key = key_for(before.rules, taken_by, next)
+      is_noted(before.rules[i], next, taken_by, key, before.shadows.get(i), shadows.get(i))
+    } else {
+      shadows.get(i) == before.shadows.get(i)
+    }
+  }
+
+  claim every i in 0..classes.size {
+    if classes[i].is_unused() {
+      is_first_loss(before.rules, i, before.submitted + [next], shadows.get(i))
     }
   }
 }
