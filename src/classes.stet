@@ -69,9 +69,6 @@ pub fn Classes.offer(edit self, key: Key, charge: Charge) {
     == if succeeds { old @offered + [KeyedCharge { key, charge }] } else { old @offered }
   claim is_offered_to(old self, key, charge, self, succeeds)
 
-  proof charges_with_grow(@offered, KeyedCharge { key, charge })
-  proof no_key_no_charges(@offered, key)
-
   // Hashing its empty key each time would slow down a rule that has no `per=`.
   is_only_class = @meters.size == 1 and @meters.key_at(0) == key
   position = if is_only_class {
@@ -81,18 +78,15 @@ pub fn Classes.offer(edit self, key: Key, charge: Charge) {
   }
 
   spec before = @meters
-  prove every line: Size {
-    before.values().sum(meter => times_in(meter, line)) == (old self).times_listed(line)
-  }
-
   @meters.value_at(position).offer(charge)
-  proof one_more_is_listed(before.value_at(position), charge, @meters.value_at(position))
-  prove every line: Size {
-    @meters.values().sum(meter => times_in(meter, line))
-      == before.values().sum(meter => times_in(meter, line))
-        + if charge.line == line { 1 } else { 0 }
-  }
 
+  // For the claim that each class has just its own charges: no other key's have changed, and a new
+  // key had none.
+  proof charges_with_grow(@offered, KeyedCharge { key, charge })
+  proof no_key_no_charges(@offered, key)
+
+  // For the claim that no submission is lost or listed twice: this class has listed one more.
+  proof one_more_is_listed(before.value_at(position), charge, @meters.value_at(position))
   @offered = proof_only(@offered + [KeyedCharge { key, charge }])
 }
 
