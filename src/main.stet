@@ -6,8 +6,8 @@ import io
 import system
 import ./bucket { Positive }
 import ./input { BadLine }
-import ./replay { Replay }
-import ./report
+import ./replay
+import ./report { Findings }
 import ./rules
 import ./submissions { Trace, any_row_spans_lines, rows_of }
 import ./validate
@@ -31,10 +31,10 @@ Options is cli.Cli {
 
 type Failure = bad_rules(BadLine) | bad_trace(BadLine) | read_failed(Text) | write_failed(Text)
 
-fn replay_texts(rules_text: Str, trace_text: Str, tick: Positive) -> Replay {
+fn replay_texts(rules_text: Str, trace_text: Str, tick: Positive) -> Findings {
   // Every row of the trace is replayed, against the rules as they were read.
   claim if succeeds {
-    result.is_replay_of(
+    result.replay.is_replay_of(
       rules.parse(rules_text),
       Trace.open(trace_text).columns,
       rows_of(trace_text),
@@ -42,7 +42,7 @@ fn replay_texts(rules_text: Str, trace_text: Str, tick: Positive) -> Replay {
   }
 
   // It's replayed with this tick.
-  claim if succeeds { result.tick == tick }
+  claim if succeeds { result.replay.tick == tick }
 
   // It knows of a row that spans lines if and only if the header or a row does.
   claim if succeeds {
@@ -51,22 +51,22 @@ fn replay_texts(rules_text: Str, trace_text: Str, tick: Positive) -> Replay {
 
   // A `per=` with a column that the trace lacks never gets as far as a report.
   claim if succeeds {
-    every rule in result.rules, name in rule.per { Trace.open(trace_text).columns.has(name) }
+    every rule in result.replay.rules, name in rule.per { Trace.open(trace_text).columns.has(name) }
   }
 
   // Nor does a rule whose name has an invisible character.
   claim if succeeds {
-    every rule in result.rules { rules.is_all_visible(rule.name) }
+    every rule in result.replay.rules { rules.is_all_visible(rule.name) }
   }
 
   // A filter with an empty text in it never gets as far as a report.
   claim if succeeds {
-    every rule in result.rules { not validate.has_empty_text(rule.matcher.filter) }
+    every rule in result.replay.rules { not validate.has_empty_text(rule.matcher.filter) }
   }
 
   // Nor does one that tests for equality with a text that begins or ends with a space or a tab.
   claim if succeeds {
-    every rule in result.rules { not validate.equates_padded_text(rule.matcher.filter) }
+    every rule in result.replay.rules { not validate.equates_padded_text(rule.matcher.filter) }
   }
 
   // A replay would panic at a rule that doesn't fit the trace, so the check comes first.
@@ -75,7 +75,8 @@ fn replay_texts(rules_text: Str, trace_text: Str, tick: Positive) -> Replay {
   all = rules.parse(rules_text) catch e { fail Failure.bad_rules(e) }
   var recorded = Trace.open(trace_text) catch e { fail Failure.bad_trace(e) }
   validate.check(all, recorded.columns) catch e { fail Failure.bad_rules(e) }
-  replay.run(all, tick, edit recorded) catch e { fail Failure.bad_trace(e) }
+  finished = replay.run(all, tick, edit recorded) catch e { fail Failure.bad_trace(e) }
+  Findings { replay: finished, first_spanning_row: recorded.first_spanning_row }
 }
 
 data Contents { name: Text, bytes: List<u8> }
@@ -101,16 +102,16 @@ fn run(options: Options) {
   }
 
   // It has the tick that was asked for.
-  claim before report.write(reported, _, _, _) { reported.tick == options.tick }
+  claim before report.write(reported, _, _, _) { reported.replay.tick == options.tick }
 
-  finished = replay_texts(
+  findings = replay_texts(
     read_file(options.rules.path()).text(),
     read_file(options.trace.path()).text(),
     options.tick,
   )
   detail: report.Detail = if options.summary { :summary } else { :full }
   io.with_stdout(
-    add => report.write(finished, detail, options.top, line => add("{line}\n"))
+    add => report.write(findings, detail, options.top, line => add("{line}\n"))
   ) catch e {
     fail Failure.write_failed("the report is incomplete: {e}")
   }

@@ -64,7 +64,7 @@ test "damaged input doesn't hang or crash the program" (
   rules: Text = if is_in_rules { damaged(example_rules, position, new_byte) } else { example_rules }
   rows: Text = if is_in_rules { example_trace } else { damaged(example_trace, position, new_byte) }
   _ = tasks.isolated(limits: tasks.Limits { cpu: :total(1s), memory: 1 << 28 }, () => {
-    finished = replay_texts(rules, rows, 1) catch _ { return }
-    report.write(finished, :full, none, _ => {})
+    findings = replay_texts(rules, rows, 1) catch _ { return }
+    report.write(findings, :full, none, _ => {})
   })
 }

@@ -21,14 +21,12 @@ pub data Shadow { line: Size, taken_by: Size, key: Key }
 pub data Unmatched { position: Size, shadow: Shadow? }
 
 // A rule's classes are at its own position, which is also its key in `shadows`. That has the first
-// submission that a rule lost to an earlier one before it had any of its own. `first_spanning_row`
-// is the line on which the trace's first row that spans lines begins.
+// submission that a rule lost to an earlier one before it had any of its own.
 pub type Replay {
   pub readonly rules: List<Rule>,
   pub readonly tick: Positive,
   pub readonly classes: List<Classes>,
   pub readonly unmetered: List<Unmetered> = [],
-  pub readonly first_spanning_row: Size? = none,
   shadows: Map<Size, Shadow> = Map(),
   pub readonly submitted: ProofOnly<List<Submission>> = proof_only([]),
 }
@@ -160,7 +158,7 @@ pub fn run(take rules: List<Rule>, tick: Positive, edit recorded: Trace) -> Repl
   claim if succeeds { result.is_replay_of(old rules, old recorded.columns, rows) }
   claim if succeeds { result.tick == tick }
   claim if succeeds {
-    (result.first_spanning_row is not none)
+    (recorded.first_spanning_row is not none)
       == (old recorded.first_spanning_row is not none or any row in rows { spans_lines(row) })
   }
 
@@ -171,13 +169,12 @@ pub fn run(take rules: List<Rule>, tick: Positive, edit recorded: Trace) -> Repl
   while recorded.next() is some(submission) {
     invariant recorded.rows_left() == rows[replay.submitted.size..]
 
-    // The rows above those have all been submitted.
+    // Every row that has been read has been submitted.
     invariant replay.is_replay_of(old rules, recorded.columns, rows[..replay.submitted.size])
 
     replay.submit(submission)
   }
 
-  replay.first_spanning_row = recorded.first_spanning_row
   replay
 }
 

@@ -9,15 +9,20 @@ import ./replay { Replay, Unmatched }
 import ./rules { Rule }
 import ./totals { Ranked, Totals }
 
+// What a report is about. `first_spanning_row` is the line on which the trace's first row that
+// spans lines begins.
+pub data Findings { replay: Replay, first_spanning_row: Size? }
+
 // A summary leaves out the lines about single submissions.
 pub type Detail = summary | full
 
 // Passes the report to `print` a line at a time, since it may have millions of them. The table
 // has at most `top` classes under each rule.
-pub fn write<E>(replay: Replay, detail: Detail, top: Positive?, print: fn(Str) fails E) {
+pub fn write<E>(findings: Findings, detail: Detail, top: Positive?, print: fn(Str) fails E) {
+  replay = findings.replay
   ranks = replay.classes.map(classes => totals.rank(classes))
   for line in class_table(replay, ranks, top).lines() { print(line) }
-  if replay.first_spanning_row is some(line) {
+  if findings.first_spanning_row is some(line) {
     print(
       "Note: a quoted cell has a line break, first in the row on trace line {line}."
         + " The lines that it joins count as one row."
