@@ -4,14 +4,14 @@ part proofs/replay
 import ./bucket { Nanoseconds, Positive, Tokens }
 import ./classes { Classes, Key, KeyedCharge, charges_with, is_offered_to }
 import ./classify { first_match, is_first_match, passes, passes_by_definition, rule_of }
-import ./fields { describe }
+import ./descriptions { Description, describe_submission }
 import ./input { BadLine }
 import ./meter { Charge, Meter }
 import ./rules { Rule }
 import ./submissions { Cell, Columns, Submission, Trace, spans_lines }
 
 // A submission that matched no rule. Its fields are kept as text, which takes far less memory.
-pub data Unmetered { line: Size, arrival: Nanoseconds, description: Text }
+pub data Unmetered { line: Size, arrival: Nanoseconds, description: Description }
 
 // A submission that passed one rule's filter, but went to the class with this key, of the earlier
 // rule at `taken_by`.
@@ -233,7 +233,7 @@ fn Replay.submit(edit self, submission: Submission) {
 
     note_shadows(edit @shadows, @rules, @classes, submission, position, key)
   } else {
-    @unmetered.push(Unmetered { line, arrival, description: describe(submission) })
+    @unmetered.push(Unmetered { line, arrival, description: describe_submission(submission) })
   }
 
   // The claims on Replay now have to cover this submission too.

@@ -47,10 +47,8 @@ test "a refused submission isn't offered to a later class" {
 
 test "a submission that matches no class passes unmetered" {
   replay = replayed("reads rate=1 burst=1 where opcode = 'read'", "7,trim,9\n8,,0\n")
-  expect replay.unmetered == [
-    Unmetered { line: 2, arrival: 7, description: `opcode="trim" bytes=9` },
-    Unmetered { line: 3, arrival: 8, description: "bytes=0" },
-  ]
+  expect replay.unmetered.map(each => (each.line, each.arrival, "{each.description}"))
+    == [(2, 7, `opcode="trim" bytes=9`), (3, 8, "bytes=0")]
 }
 
 test "a wait past the end of the clock names its line" {

@@ -1,9 +1,9 @@
-// Writes a finished replay as text for a terminal.
-import printf
+// Writes a finished replay as text for a terminal. Text from either file comes as a `Description`,
+// which is safe to print.
 import unicode
 import ./bucket { Positive }
 import ./classes { Key }
-import ./fields { describe_cells }
+import ./descriptions { describe_class, describe_rule }
 import ./meter { Admission, Meter }
 import ./replay { Replay, Unmatched }
 import ./rules { Rule }
@@ -38,7 +38,7 @@ pub fn write<E>(findings: Findings, detail: Detail, top: Positive?, print: fn(St
   print("Submissions that passed unmetered: {replay.unmetered.size}")
   if detail is :full {
     for each in replay.unmetered {
-      print("  line {each.line}, at {each.arrival} ns: {safe(each.description)}")
+      print("  line {each.line}, at {each.arrival} ns: {each.description}")
     }
   }
 
@@ -58,22 +58,16 @@ fn for_each_class<E>(replay: Replay, ranks: [List<Ranked>], visit: fn(Rule, Key,
   }
 }
 
-fn class_name(rule: Rule, key: Key) -> Text {
-  if rule.per.is_empty() { rule.name } else { "{rule.name}[{describe_cells(rule.per, key)}]" }
-}
-
 fn class_table(replay: Replay, ranks: [List<Ranked>], top: Positive?) -> Text {
   var cells: List<List<Text>> = [["class", "admitted", "refused", "worst_wait_ns", "worst_line"]]
   for i, rule in replay.rules {
     rows = totals.rows(ranks[i], top)
-    cells.push(table_row(rule.name, rows.rule))
+    cells.push(table_row("{describe_rule(rule)}", rows.rule))
     if rule.per.is_empty() { continue }
 
     for class in rows.kept {
       key = replay.classes[i].meters.key_at(class.position)
-
-      // The table would drop a direction mark, and so one tenant could pass for another.
-      cells.push(table_row("  {safe(class_name(rule, key))}", class.totals))
+      cells.push(table_row("  {describe_class(rule, key)}", class.totals))
     }
 
     if rows.folded is some(rest) { cells.push(table_row("  ({rest.count} more)", rest.totals)) }
@@ -95,13 +89,13 @@ fn table_row(take name: Text, numbers: Totals) -> List<Text> {
 fn write_note<E>(rule: Rule, key: Key, meter: Meter, print: fn(Str) fails E) {
   charge = meter.first_out_of_order() else return
   print(
-    "Note: time goes backward in {safe(class_name(rule, key))}, first on trace line {charge.line}."
+    "Note: time goes backward in {describe_class(rule, key)}, first on trace line {charge.line}."
       + " Its submissions still leave in trace order."
   )
 }
 
 fn write_lists<E>(rule: Rule, key: Key, meter: Meter, print: fn(Str) fails E) {
-  name = safe(class_name(rule, key))
+  name = describe_class(rule, key)
   if not meter.admitted.is_empty() {
     print("")
     print("Admitted by {name}:")
@@ -145,15 +139,12 @@ fn padded_row(cells: [Text], widths: [Int]) -> Text {
 
 fn describe_unmatched(unmatched: Unmatched, rules: [Rule]) -> Text {
   reason = if unmatched.shadow is some(shadow) {
-    taker = class_name(rules[shadow.taken_by], shadow.key)
+    taker = describe_class(rules[shadow.taken_by], shadow.key)
     "shadowed, as when {taker} took trace line {shadow.line}"
   } else {
     "no submission passes its filter"
   }
 
   rule = rules[unmatched.position]
-  safe("{rule.name} (rules line {rule.line}): {reason}")
+  "{describe_rule(rule)} (rules line {rule.line}): {reason}"
 }
-
-// Text from either file mustn't be able to add a line to the report, or control the terminal.
-fn safe(text: Str) -> Text { printf.replace_control_chars(text) }

@@ -1,4 +1,4 @@
-// The parts of the report, and how it shows text that came from the trace.
+// The parts of the report, and how it shows text that came from either file.
 import server/scenarios { CommandResult, run_command, write_file }
 import ../main { trace_header, with_tool }
 
@@ -43,7 +43,7 @@ test "a rule that only refused has still matched" with scenarios {
   })
 }
 
-// ## Text from the trace
+// ## Text from either file
 
 test "a cell can't add a line to the report or control the terminal" with scenarios {
   with_tool(() => {
@@ -159,5 +159,19 @@ test "a control character is replaced in every part of the report" with scenario
   with_tool(() => {
     write_file("rules", rules)
     expect run_command("rules -", input: rows) == CommandResult { stdout: expected }
+  })
+}
+
+// A name may have this private-use character, which Stet's libraries count as unsafe to print.
+test "a rule's name is made safe to print too" with scenarios {
+  with_tool(() => {
+    write_file(
+      "rules",
+      "a\u{10fe80} rate=1 burst=1 where true\nb\u{10fe80} rate=1 burst=1 where true",
+    )
+    printed = run_command("rules -", input: "time_ns,bytes\n5,1\n0,1\n").stdout
+    expect printed.contains("\nAdmitted by a\u{fffd}:\n")
+    expect printed.contains("  b\u{fffd} (rules line 2): shadowed, as when a\u{fffd} took")
+    expect not printed.contains("\u{10fe80}")
   })
 }

@@ -1,19 +1,34 @@
-// Writes cells with their columns' names, for the report.
+// Writes what the report quotes from the two files: names of rules and classes, and fields.
+import printf
+import ./classes { Key }
+import ./rules { Rule }
 import ./submissions { Cell, Submission, time_column }
 
-// Returns the cells with their columns' names, as in `tenant="db" priority=null`.
-pub fn describe_cells(names: [Text], cells: [Cell]) -> Text {
-  List.filled_by(names.size, i => field(names[i], cells[i])).join(" ")
+// Text from either file mustn't be able to add a line to the report, or control the terminal. So
+// it's private, and the only way to show it replaces what's unsafe to print.
+pub type Description { raw: Text }
+
+pub Description is Shown {
+  fn text(self) -> Text { printf.replace_control_chars(@raw) }
+}
+
+pub fn describe_rule(rule: Rule) -> Description { Description { raw: rule.name } }
+
+// Returns the class's name, as in `writes` or `writes[tenant="db" priority=null]`.
+pub fn describe_class(rule: Rule, key: Key) -> Description {
+  if rule.per.is_empty() { return describe_rule(rule) }
+  parts = List.filled_by(rule.per.size, i => field(rule.per[i], key[i]))
+  Description { raw: "{rule.name}[{parts.join(" ")}]" }
 }
 
 // Returns the fields other than the time, as in `opcode="read" bytes=512`, without the empty ones.
-pub fn describe(submission: Submission) -> Text {
+pub fn describe_submission(submission: Submission) -> Description {
   var parts = List<Text>()
   for name, value in submission.fields {
     if name != time_column and value is not :null { parts.push(field(name, Cell.of(value))) }
   }
 
-  parts.join(" ")
+  Description { raw: parts.join(" ") }
 }
 
 // A name that has one of these goes in backticks, or it could pass for more than one field.

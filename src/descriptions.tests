@@ -49,5 +49,6 @@ test "a description reads back as the fields that it was made from" (
     expected += [name, "\"{text}"]
   }
 
-  expect names_and_values(describe(Submission { line: 2, arrival: 0, bytes, fields })) == expected
+  description = describe_submission(Submission { line: 2, arrival: 0, bytes, fields })
+  expect names_and_values("{description}") == expected
 }
