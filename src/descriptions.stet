@@ -1,6 +1,5 @@
 // Writes what the report quotes from the two files: names of rules and classes, and fields.
 import printf
-import ./classes { Key }
 import ./rules { Rule }
 import ./submissions { Cell, Submission, time_column }
 
@@ -15,7 +14,7 @@ pub Description is Shown {
 pub fn describe_rule(rule: Rule) -> Description { Description { raw: rule.name } }
 
 // Returns the class's name, as in `writes` or `writes[tenant="db" priority=null]`.
-pub fn describe_class(rule: Rule, key: Key) -> Description {
+pub fn describe_class(rule: Rule, key: [Cell]) -> Description {
   if rule.per.is_empty() { return describe_rule(rule) }
   parts = List.filled_by(rule.per.size, i => field(rule.per[i], key[i]))
   Description { raw: "{rule.name}[{parts.join(" ")}]" }

@@ -2,11 +2,12 @@
 // which is safe to print.
 import unicode
 import ./bucket { Positive }
-import ./classes { Key }
-import ./descriptions { describe_class, describe_rule }
+import ./classes { Classes }
+import ./descriptions { Description, describe_class, describe_rule }
 import ./meter { Admission, Meter }
 import ./replay { Replay, Unmatched }
 import ./rules { Rule }
+import ./submissions { Cell }
 import ./totals { Ranked, Totals }
 
 // What a report is about. `first_spanning_row` is the line on which the trace's first row that
@@ -16,23 +17,34 @@ pub data Findings { replay: Replay, first_spanning_row: Size? }
 // A summary leaves out the lines about single submissions.
 pub type Detail = summary | full
 
+// A rule with its classes, which `ranked` puts in the table's order.
+data Group { rule: read Rule, classes: read Classes, ranked: List<Ranked> }
+
+data Class { rule: read Rule, key: [Cell], meter: read Meter }
+
+fn Group.new(rule: Rule, classes: Classes) -> Group {
+  Group { rule, classes, ranked: totals.rank(classes) }
+}
+
+fn Group.class(self, ranked: Ranked) -> Class {
+  Class {
+    rule: @rule,
+    key: @classes.meters.key_at(ranked.position),
+    meter: @classes.meters.value_at(ranked.position),
+  }
+}
+
+fn Class.name(self) -> Description { describe_class(@rule, @key) }
+
 // Passes the report to `print` a line at a time, since it may have millions of them. The table
 // has at most `top` classes under each rule.
 pub fn write<E>(findings: Findings, detail: Detail, top: Positive?, print: fn(Str) fails E) {
   replay = findings.replay
-  ranks = replay.classes.map(classes => totals.rank(classes))
-  for line in class_table(replay, ranks, top).lines() { print(line) }
-  if findings.first_spanning_row is some(line) {
-    print(
-      "Note: a quoted cell has a line break, first in the row on trace line {line}."
-        + " The lines that it joins count as one row."
-    )
-  }
-
-  for_each_class(replay, ranks, (rule, key, meter) => write_note(rule, key, meter, print))
-  if detail is :full {
-    for_each_class(replay, ranks, (rule, key, meter) => write_lists(rule, key, meter, print))
-  }
+  groups = List.filled_by(replay.rules.size, i => Group.new(replay.rules[i], replay.classes[i]))
+  for line in class_table(groups, top).lines() { print(line) }
+  write_spanning_note(findings.first_spanning_row, print)
+  for_each_class(groups, class => write_backward_note(class, print))
+  if detail is :full { for_each_class(groups, class => write_lists(class, print)) }
 
   print("")
   print("Submissions that passed unmetered: {replay.unmetered.size}")
@@ -48,26 +60,22 @@ pub fn write<E>(findings: Findings, detail: Detail, top: Positive?, print: fn(St
   for rule in unmatched { print("  {describe_unmatched(rule, replay.rules)}") }
 }
 
-// In the table's order. `ranks` has each rule's classes.
-fn for_each_class<E>(replay: Replay, ranks: [List<Ranked>], visit: fn(Rule, Key, Meter) fails E) {
-  for i, rule in replay.rules {
-    meters = replay.classes[i].meters
-    for class in ranks[i] {
-      visit(rule, meters.key_at(class.position), meters.value_at(class.position))
-    }
+// In the table's order.
+fn for_each_class<E>(groups: [Group], visit: fn(Class) fails E) {
+  for group in groups {
+    for ranked in group.ranked { visit(group.class(ranked)) }
   }
 }
 
-fn class_table(replay: Replay, ranks: [List<Ranked>], top: Positive?) -> Text {
+fn class_table(groups: [Group], top: Positive?) -> Text {
   var cells: List<List<Text>> = [["class", "admitted", "refused", "worst_wait_ns", "worst_line"]]
-  for i, rule in replay.rules {
-    rows = totals.rows(ranks[i], top)
-    cells.push(table_row("{describe_rule(rule)}", rows.rule))
-    if rule.per.is_empty() { continue }
+  for group in groups {
+    rows = totals.rows(group.ranked, top)
+    cells.push(table_row(describe_rule(group.rule).text(), rows.rule))
+    if group.rule.per.is_empty() { continue }
 
-    for class in rows.kept {
-      key = replay.classes[i].meters.key_at(class.position)
-      cells.push(table_row("  {describe_class(rule, key)}", class.totals))
+    for kept in rows.kept {
+      cells.push(table_row("  {group.class(kept).name()}", kept.totals))
     }
 
     if rows.folded is some(rest) { cells.push(table_row("  ({rest.count} more)", rest.totals)) }
@@ -86,16 +94,25 @@ fn table_row(take name: Text, numbers: Totals) -> List<Text> {
   ]
 }
 
-fn write_note<E>(rule: Rule, key: Key, meter: Meter, print: fn(Str) fails E) {
-  charge = meter.first_out_of_order() else return
+fn write_spanning_note<E>(first_spanning_row: Size?, print: fn(Str) fails E) {
+  line = first_spanning_row else return
   print(
-    "Note: time goes backward in {describe_class(rule, key)}, first on trace line {charge.line}."
+    "Note: a quoted cell has a line break, first in the row on trace line {line}."
+      + " The lines that it joins count as one row."
+  )
+}
+
+fn write_backward_note<E>(class: Class, print: fn(Str) fails E) {
+  charge = class.meter.first_out_of_order() else return
+  print(
+    "Note: time goes backward in {class.name()}, first on trace line {charge.line}."
       + " Its submissions still leave in trace order."
   )
 }
 
-fn write_lists<E>(rule: Rule, key: Key, meter: Meter, print: fn(Str) fails E) {
-  name = describe_class(rule, key)
+fn write_lists<E>(class: Class, print: fn(Str) fails E) {
+  name = class.name()
+  meter = class.meter
   if not meter.admitted.is_empty() {
     print("")
     print("Admitted by {name}:")
@@ -104,7 +121,7 @@ fn write_lists<E>(rule: Rule, key: Key, meter: Meter, print: fn(Str) fails E) {
 
   if not meter.refused.is_empty() {
     print("")
-    print("Refused by {name}, as larger than its burst of {rule.limit.burst}:")
+    print("Refused by {name}, as larger than its burst of {class.rule.limit.burst}:")
     for charge in meter.refused {
       print("  line {charge.line}, at {charge.arrival} ns: bytes={charge.cost}")
     }
