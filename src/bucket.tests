@@ -27,7 +27,6 @@ test "a wait is rounded up, and the spare part of a token is kept" {
     == [0, 333_333_334, 666_666_667, second]
 }
 
-// NOTES.md asks the owner about this.
 test "the rounding adds up if the burst has no room for the spare part" {
   expect debit_times(Limit { rate: 3, burst: 1 }, [(1, 0), (1, 0), (1, 0), (1, 0)])
     == [0, 333_333_334, 666_666_668, second + 2]

@@ -1,6 +1,6 @@
 // opthrottle [--summary] [--top N] [--tick N] RULES TRACE
 //
-// Reads both files, replays the trace against the rules, and prints the report.
+// Reads both files, checks the rules, replays the trace against the rules, and prints the report.
 import cli
 import io
 import system

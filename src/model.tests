@@ -300,7 +300,8 @@ fn leaving_time(rule: Rule, ahead: [Entry], row: Row, tick: Int) -> Int? {
   low * tick
 }
 
-// Whether leaving at `time` keeps rules 3, 4 and 5 of NOTES.md.
+// Whether the row could leave at `time`: it has arrived, it overtakes nobody, and no stretch of
+// time that ends then has more than the burst plus the refill.
 fn is_allowed(rule: Rule, ahead: [Entry], row: Row, time: Int) -> Bool {
   var tokens = i128(rule.price(row))
   for entry in reverse ahead {

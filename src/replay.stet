@@ -303,7 +303,7 @@ fn cost_of(submission: Submission, rule: Rule) -> Tokens {
   }
 }
 
-// In rule order.
+// Returns the rules that were no submission's first match, in rule order.
 pub fn Replay.never_matched(self) -> List<Unmatched> {
   // It lists just those rules that were no submission's first match, each once.
   claim result.map(rule => Int(rule.position))

@@ -60,7 +60,7 @@ pub fn write<E>(findings: Findings, detail: Detail, top: Positive?, print: fn(St
   for rule in unmatched { print("  {describe_unmatched(rule, replay.rules)}") }
 }
 
-// In the table's order.
+// Visits the classes in the table's order, including any that it folds.
 fn for_each_class<E>(groups: [Group], visit: fn(Class) fails E) {
   for group in groups {
     for ranked in group.ranked { visit(group.class(ranked)) }

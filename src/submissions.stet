@@ -19,8 +19,8 @@ pub type Columns = Map<Text, Kind>
 // `fields` has a value for every column, including the time and the bytes.
 pub data Submission { line: Size, arrival: Nanoseconds, bytes: Tokens, fields: filters.Record }
 
-// A field's value. Only the filter library wants a `filters.Value`, which can't be a Map's key, and
-// has cases that no cell is.
+// A field's value, as a class's key and the report use it. A submission keeps its fields as
+// `filters.Value`s for the filter library, but those can't be a Map's key.
 pub type Cell = empty | number(Int) | text(Text)
 
 // The value must be one of a submission's fields.
@@ -48,7 +48,8 @@ pub spec fn Submission.cells_in(self, names: [Text]) -> [Cell] {
   })
 }
 
-// Two rows of a trace have the same cells in some of its columns just if they're equal in each.
+// Two rows of a trace have the same cells in some of its columns if and only if they're equal in
+// each.
 pub proof fn cells_tell_rows_apart(
   columns: Columns,
   names: [Text],
@@ -79,7 +80,7 @@ pub spec fn rows_of(text: [u8]) -> [List<List<u8>>] {
   table[min(1, table.size)..]
 }
 
-// The header counts as a row here too.
+// Whether a trace's header or any of its rows spans lines.
 pub spec fn any_row_spans_lines(text: [u8]) -> Bool {
   any row in csv.table_of(csv.without_bom(text, true), ',') { spans_lines(row) }
 }

@@ -6,7 +6,7 @@ import ./meter { Admission }
 // The numbers in one row of the table.
 pub data Totals { admitted: Int, refused: Int, worst: Admission? }
 
-// The class at `position` in its rule's meters.
+// The class at `position` in its rule's meters, with its row's numbers.
 pub data Ranked { position: Size, totals: Totals }
 
 // The longest worst wait comes first, and classes that admitted nothing come last. Classes that tie

@@ -2,7 +2,7 @@
 import server/scenarios { run_command, write_file }
 import ../main { with_tool }
 
-// Ways to write a cell or a heading. A line break at its end is dropped from its value.
+// Ways to write a cell or a heading. A line break at either end is dropped from its value.
 table Wrapping | opening: Str | closing: Str {
   bare         | ""           | ""
   quoted       | "\""         | "\""

@@ -65,7 +65,8 @@ test "one rule's classes are reported as the model's are" (
   })
 }
 
-// This checks what was printed against the trace and the rules of NOTES.md, and asks no model.
+// This asks no model. It checks that every row of the trace is listed once, in its turn, and no
+// sooner than it arrived, and that the table agrees with the lists.
 test "the printed counts, waits and lines read back, and keep the rules" (
   drawn_rules: List<Rule>,
   drawn_rows: List<Row>,
