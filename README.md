@@ -64,13 +64,17 @@ rule is one class, unless it has `per=`. Blank lines, and lines that begin with 
 With `per=`, a rule stands for a class for each value of a column, so one tenant's flood doesn't
 hold up the others. If `web` sends one write and then `db` sends three, all at once:
 
-    $ cat rules.txt
+    $ cat example/tenants/rules.txt
     writes rate=1000 burst=1 per=tenant where opcode = "write"
-    $ out/opthrottle --summary rules.txt trace.csv
+    $ out/opthrottle --summary example/tenants/rules.txt example/tenants/trace.csv
     class                   admitted  refused  worst_wait_ns  worst_line
     writes                         4        0        2000000           5
       writes[tenant="db"]          3        0        2000000           5
       writes[tenant="web"]         1        0              0           2
+
+    Submissions that passed unmetered: 0
+
+    Rules that never matched: 0
 
 - Each class has its own queue and its own full bucket, with the rule's rate, burst and cost.
   **Nothing caps the sum of a rule's classes,** so 200 tenants can get 200 times its rate.
