@@ -30,8 +30,9 @@ These are the rules that neither SPEC.md nor README.md gives.
   every queue is empty.
 - Tokens refill evenly, and fractions of one are kept, up to the burst. They're taken when a
   submission leaves.
-- A submission of 0 bytes in a `cost=bytes` class is free, but still waits its turn, and then for a
-  tick. So does one whose time went backward, even if the one ahead left between ticks.
+- A submission of 0 bytes in a `cost=bytes` class is free, but still waits its turn.
+- One that waits only for its turn leaves on a tick even if it's free, or if time went backward and
+  the one ahead left between ticks. Several can leave on the same tick.
 - An admission later than 2^63 - 1 ns is a mistake in the trace, with or without `--tick`.
 
 ### The rules file
@@ -44,7 +45,7 @@ These are the rules that neither SPEC.md nor README.md gives.
 - `per=` can name even `time_ns` or `bytes`. A name is taken as it's written, so backticks don't
   quote it, and the column with no name is out. It's a mistake if `per=` is given twice, or a name
   in it is empty or repeated.
-- It's a mistake if a filter names a column that the trace lacks, or compares a number with a text.
+- It's a mistake if a rule names a column that the trace lacks, or compares a number with a text.
   Every rule is checked, even if no submission would reach it.
 
 ### The trace

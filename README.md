@@ -155,10 +155,10 @@ It names the line where the first such row begins.
     Note: a quoted cell has a line break, first in the row on trace line 2. The lines that it joins count as one row.
 
 ## Limits
-- **With `cost=bytes`, a tick can slow a queue even if the burst covers a tick's refill,** since only
-  whole submissions leave. `rate=30000000 burst=131072 cost=bytes` refills 120,000 tokens in 4 ms,
-  but two writes of 69,632 bytes never fit in one burst. If 1,000 of them arrive together, the last
-  waits 2.3 s with no tick, and 4.0 s with `--tick 4000000`.
+- **With `cost=bytes`, a tick can slow a queue even if the burst covers a tick's refill,** since
+  only whole submissions leave. `rate=30000000 burst=131072 cost=bytes` refills 120,000 tokens in 4
+  ms, but two writes of 69,632 bytes never fit in one burst. If 1,000 of them arrive together, the
+  last waits 2.3 s with no tick, and 4.0 s with `--tick 4000000`.
 - **A replay's time grows with the number of rules, including those that never match.** Such a rule
   is tried on every submission, even below `where true`, to find out whether it's shadowed. With 200
   of them, two million submissions take over 20 times as long as with one rule.
@@ -206,9 +206,10 @@ The same replays are proved to keep the rules in the next four groups.
 
 ### The report's facts are worked out correctly
 - A class's worst wait is its longest, and on a tie the first such submission is named.
-- A rule's classes are ranked as "A bucket for each tenant" says, each once and with its own numbers.
-  The rule's row has their totals and their worst wait. So does the row that `--top N` folds, for
-  the classes past the first N. The rows under a rule add up to its row, with or without `--top`.
+- A rule's classes are ranked as "A bucket for each tenant" says, each once and with its own
+  numbers. The rule's row has their totals and their worst wait. So does the row that `--top N`
+  folds, for the classes past the first N. The rows under a rule add up to its row, with or without
+  `--top`.
 - The rules that never matched are just those that were no submission's first match, in rule order.
   One is shadowed if and only if a submission passes its filter. The first such submission is the
   one that's named, with the class of an earlier rule that took it.
